@@ -1,0 +1,22 @@
+# Notes
+
+## Open questions
+- **Must patrollers end up at a base?** The spec doesn't say so, and has no such place. A route ends
+  at the bottom of its last run, and the plan says where that is. So someone can finish in a bowl
+  whose only lift has stopped, and the leader has to arrange the way home.
+- **Can a stray skier arrive by a lift, or down a closed run?** The spec names only open runs as
+  feeding a run, so neither holds a run back. That assumes that the lifts are closed to the public
+  when the sweep starts.
+
+## Rules that must always hold
+1. Nobody is on a lift after it has stopped.
+2. Nobody starts to clear a run until every open run that feeds into it has been cleared to its
+   bottom, so a stray skier can't come down behind the sweep.
+3. Skiing a run just to get somewhere never counts as clearing it.
+4. Every open run is cleared, or else the plan says that it's incomplete and names exactly the runs
+   that were missed.
+5. Every route can be followed: it begins where and when its patroller does, each leg begins where
+   the last one ended and takes its full time, and none uses a closed run or lift.
+
+## Other rules
+- The same files always give the same plan.
