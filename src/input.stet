@@ -1,0 +1,159 @@
+// Reads the patrol leader's files. README.md describes their layout.
+import unicode
+import ./clock { Minutes, Time }
+import ./mountain { JunctionId, Lift, Mountain, Patroller, Run }
+
+pub data Source { name: Text, text: Text }
+
+// Each mistake is a message that begins with its file and line.
+pub data InvalidInput { mistakes: List<Text> }
+
+// What's wrong with one line.
+type Mistake { message: Text }
+
+table Kind  | layout: Str {
+  junction  | "junction NAME"
+  run       | "run NAME: TOP -> BOTTOM, 5 min"
+  lift      | "lift NAME: FROM -> TO, 8 min, stops 16:30"
+  patroller | "patroller NAME: JUNCTION, starts 16:00"
+}
+
+// A line that isn't blank or a comment, as its first word and the rest.
+type Line { file: Text, number: Int, keyword: Text, rest: Text }
+
+fn Line.place(self) -> Text { "{@file}:{@number}" }
+
+type Reader {
+  mountain: Mountain = Mountain {},
+  junction_ids: Map<Text, JunctionId> = Map(),
+  declared_at: Map<(Kind, Text), Text> = Map(),
+}
+
+// Reads the files as one. The order of their lines doesn't affect what they mean.
+pub fn read(sources: [Source]) -> Mountain {
+  lines = sources.flat_map(source => lines_of(source))
+  var reader = Reader {}, mistakes = List<(Int, Text)>()
+  for stage in Stage.all {
+    for position, line in lines {
+      if stage_of(line.keyword) != stage { continue }
+      reader.read_line(line) catch mistake {
+        mistakes.push((position, "{line.place()}: {mistake.message}"))
+      }
+    }
+  }
+
+  if not mistakes.is_empty() {
+    fail InvalidInput { mistakes: mistakes.sorted().map(((_, message)) => message) }
+  }
+
+  reader.mountain
+}
+
+// Lines are read in stages, so that a name is known before any line that refers to it.
+type Stage = junctions | details
+
+table stage_of(keyword: Str) -> Stage {
+  "junction" => :junctions
+  else       => :details
+}
+
+fn lines_of(source: Source) -> List<Line> {
+  var lines = List<Line>()
+  for index, raw in source.text.trim_prefix("\u{feff}").lines() {
+    text = single_spaced(raw)
+    if text.is_empty() or text.starts_with("#") { continue }
+    (keyword, rest) = first_word(text)
+    lines.push(Line { file: source.name, number: index + 1, keyword, rest })
+  }
+
+  lines
+}
+
+fn single_spaced(text: Str) -> Text { unicode.trim(text).words().list().join(" ") }
+
+// Returns the first word in lower case, and the rest.
+fn first_word(text: Str) -> (Text, Text) {
+  (word, rest) = text.cut(' ')
+  (word.lower_ascii(), rest else "")
+}
+
+fn Reader.read_line(edit self, line: Line) {
+  kind = Kind.from_name(line.keyword)
+    else fail Mistake { message: "a line must begin with junction, run, lift or patroller" }
+
+  (written_name, details) = line.rest.cut(':')
+  name = @declare(kind, written_name.trim(), line)
+  fields: List<Str> = if details is some(text) { text.split(',').map(f => f.trim()) } else { [] }
+  match kind {
+    :junction => {
+      [] = fields else fail wrong_layout(kind)
+      @junction_ids[unicode.name_key(name)] = JunctionId(@mountain.junctions.size)
+      @mountain.junctions.push(name)
+    }
+    :run => {
+      [ends, duration] = fields else fail wrong_layout(kind)
+      (top, bottom) = @ends(kind, ends)
+      @mountain.runs.push(Run { name, top, bottom, minutes: read_minutes(duration) })
+    }
+    :lift => {
+      [ends, duration, stops] = fields else fail wrong_layout(kind)
+      (from, to) = @ends(kind, ends)
+      minutes = read_minutes(duration)
+      @mountain.lifts.push(Lift { name, from, to, minutes, stops: read_time("stops", stops) })
+    }
+    :patroller => {
+      [place, starts] = fields else fail wrong_layout(kind)
+      junction = @junction(place)
+      @mountain.patrollers.push(Patroller { name, junction, starts: read_time("starts", starts) })
+    }
+  }
+}
+
+fn wrong_layout(kind: Kind) -> Mistake { Mistake { message: "expected \"{kind.layout}\"" } }
+
+// Checks a new name, and records where it was given.
+fn Reader.declare(edit self, kind: Kind, name: Str, line: Line) -> Text {
+  if name.is_empty() { fail wrong_layout(kind) }
+  if name.char_list().any(c => c.is_unsafe_to_print()) {
+    fail Mistake { message: "a name can't contain a control character" }
+  }
+
+  if kind == :junction and (name.contains(",") or name.contains("->")) {
+    fail Mistake { message: "a junction's name can't contain \",\" or \"->\"" }
+  }
+
+  key = (kind, unicode.name_key(name))
+  if @declared_at.get(key) is some(place) {
+    fail Mistake { message: "there's already a {kind.name} named \"{name}\", at {place}" }
+  }
+
+  @declared_at[key] = line.place()
+  name
+}
+
+// A junction has to be declared, because a misspelled one would hide that one run feeds another.
+fn Reader.junction(self, name: Str) -> JunctionId {
+  @junction_ids.get(unicode.name_key(name))
+    else fail Mistake { message: "there's no junction named \"{name}\"" }
+}
+
+fn Reader.ends(self, kind: Kind, field: Str) -> (JunctionId, JunctionId) {
+  (from, some(to)) = field.cut_text("->") else fail wrong_layout(kind)
+  (@junction(from.trim()), @junction(to.trim()))
+}
+
+fn read_minutes(field: Str) -> Minutes {
+  if field.lower_ascii().strip_suffix("min") is some(digits)
+      and digits.trim().parse_digits(10) is some(number)
+      and Minutes.of(number) is some(minutes) {
+    return minutes
+  }
+
+  fail Mistake { message: "expected 1 to 1440 whole minutes, as in \"5 min\", not \"{field}\"" }
+}
+
+fn read_time(label: Str, field: Str) -> Time {
+  (word, rest) = first_word(field)
+  if word == label and clock.parse(rest) is some(time) { return time }
+  fail Mistake { message: "expected a 24-hour time, as in \"{label} 16:30\", not \"{field}\"" }
+}

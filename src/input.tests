@@ -1,0 +1,76 @@
+fn read_one(text: Str) -> Mountain { read([Source { name: "a", text }]) }
+
+// Returns the mistakes in some lines, which can use the junctions Top and Base.
+fn mistakes_in(text: Str) -> List<Text> {
+  _ = read_one("{text}\njunction Top\njunction Base") catch e { return e.mistakes }
+  []
+}
+
+const every_kind = """
+  # A comment, and then a blank line.
+
+  junction Top
+  junction Base
+  run Face #2: Top -> Base, 5 min
+  lift Chair: Base -> Top, 8 min, stops 16:30
+  patroller Zoë: Top, starts 16:00
+  """
+
+test "reads each kind of line" {
+  top = JunctionId(0)
+  base = JunctionId(1)
+  expect read_one(every_kind) == Mountain {
+    junctions: ["Top", "Base"],
+    runs: [Run { name: "Face #2", top, bottom: base, minutes: 5 }],
+    lifts: [Lift { name: "Chair", from: base, to: top, minutes: 8, stops: 990 }],
+    patrollers: [Patroller { name: "Zoë", junction: top, starts: 960 }],
+  }
+}
+
+test "case, spacing, line endings and the order of files don't matter" {
+  first = "\u{feff}RUN  Face\t#2 :top->BASE,5min\r\n  Patroller Zoë: TOP , Starts  16:00 \r\n"
+  second = "lift Chair: base -> top, 8 MIN, stops 16:30\njunction Top\njunction Base"
+  expect read([Source { name: "a", text: first }, Source { name: "b", text: second }])
+    == read_one(every_kind)
+}
+
+test "a line that has the wrong layout is refused" {
+  expect mistakes_in("piste A") == ["a:1: a line must begin with junction, run, lift or patroller"]
+  expect mistakes_in(each("junction", "junction A: B")) == [`a:1: expected "junction NAME"`]
+  expect mistakes_in(each("run A", "run A: Top, 5 min", "run A: Top -> Base, 5 min, closed"))
+    == [`a:1: expected "run NAME: TOP -> BOTTOM, 5 min"`]
+  expect mistakes_in("lift A: Base -> Top, 5 min")
+    == [`a:1: expected "lift NAME: FROM -> TO, 8 min, stops 16:30"`]
+  expect mistakes_in("patroller A: Top")
+    == [`a:1: expected "patroller NAME: JUNCTION, starts 16:00"`]
+}
+
+test "a bad duration or time is refused" {
+  field = each("0 min", "-1 min", "1441 min", "2.5 min", "5", "99999999999999999999 min")
+  expect mistakes_in("run A: Top -> Base, {field}")
+    == ["a:1: expected 1 to 1440 whole minutes, as in \"5 min\", not \"{field}\""]
+  expect mistakes_in("patroller A: Top, starts 4:00")
+    == [`a:1: expected a 24-hour time, as in "starts 16:30", not "starts 4:00"`]
+  expect mistakes_in("lift A: Base -> Top, 5 min, starts 09:00")
+    == [`a:1: expected a 24-hour time, as in "stops 16:30", not "starts 09:00"`]
+}
+
+test "a bad or repeated name is refused, though a run and a lift can share one" {
+  expect mistakes_in("junction A\u{1b}[2J") == ["a:1: a name can't contain a control character"]
+  expect mistakes_in(each("junction A, B", "junction A -> B"))
+    == [`a:1: a junction's name can't contain "," or "->"`]
+  expect mistakes_in("junction TOP") == [`a:2: there's already a junction named "Top", at a:1`]
+  expect mistakes_in("run A: Top -> Base, 1 min\nlift A: Base -> Top, 1 min, stops 16:00") == []
+}
+
+test "every mistake is reported, in the order of the lines" {
+  expect mistakes_in("run A: Top -> Bsae, 5 min\njunction")
+    == [`a:1: there's no junction named "Bsae"`, `a:2: expected "junction NAME"`]
+}
+
+test "damaged input is read or refused, without a panic" (position: u16, new_byte: u8?) {
+  var bytes = copy every_kind.bytes
+  index = Int(position) % bytes.size
+  if new_byte is some(byte) { bytes[index] = byte } else { bytes.truncate(index) }
+  _ = read_one(bytes.utf8_lossy()) catch e { expect not e.mistakes.is_empty() }
+}
