@@ -27,6 +27,7 @@ type Reader {
   mountain: Mountain = Mountain {},
   junction_ids: Map<Text, JunctionId> = Map(),
   declared_at: Map<(Kind, Text), Text> = Map(),
+  closed: Set<(Kind, Text)> = Set(),
 }
 
 // Reads the files as one. The order of their lines doesn't affect what they mean.
@@ -46,14 +47,15 @@ pub fn read(sources: [Source]) -> Mountain {
     fail InvalidInput { mistakes: mistakes.sorted().map(((_, message)) => message) }
   }
 
-  reader.mountain
+  reader.open_mountain()
 }
 
 // Lines are read in stages, so that a name is known before any line that refers to it.
-type Stage = junctions | details
+type Stage = junctions | details | closures
 
 table stage_of(keyword: Str) -> Stage {
   "junction" => :junctions
+  "closed"   => :closures
   else       => :details
 }
 
@@ -78,8 +80,9 @@ fn first_word(text: Str) -> (Text, Text) {
 }
 
 fn Reader.read_line(edit self, line: Line) {
+  if line.keyword == "closed" { return @close(line.rest) }
   kind = Kind.from_name(line.keyword)
-    else fail Mistake { message: "a line must begin with junction, run, lift or patroller" }
+    else fail Mistake { message: "a line must begin with junction, run, lift, patroller or closed" }
 
   (written_name, details) = line.rest.cut(':')
   name = @declare(kind, written_name.trim(), line)
@@ -106,6 +109,34 @@ fn Reader.read_line(edit self, line: Line) {
       junction = @junction(place)
       @mountain.patrollers.push(Patroller { name, junction, starts: read_time("starts", starts) })
     }
+  }
+}
+
+fn Reader.close(edit self, what: Str) {
+  (word, name) = first_word(what)
+  kind = match word {
+    "run" => Kind.run
+    "lift" => Kind.lift
+    else => fail Mistake { message: `expected "closed run NAME" or "closed lift NAME"` }
+  }
+
+  key = (kind, unicode.name_key(name))
+  if not @declared_at.has(key) {
+    fail Mistake { message: "there's no {word} named \"{name}\"" }
+  }
+
+  @closed.add(key)
+}
+
+fn Reader.is_open(self, kind: Kind, name: Str) -> Bool {
+  not @closed.has((kind, unicode.name_key(name)))
+}
+
+fn Reader.open_mountain(self) -> Mountain {
+  Mountain {
+    ..@mountain,
+    runs: @mountain.runs.filter(run => @is_open(:run, run.name)),
+    lifts: @mountain.lifts.filter(lift => @is_open(:lift, lift.name)),
   }
 }
 

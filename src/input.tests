@@ -35,7 +35,8 @@ test "case, spacing, line endings and the order of files don't matter" {
 }
 
 test "a line that has the wrong layout is refused" {
-  expect mistakes_in("piste A") == ["a:1: a line must begin with junction, run, lift or patroller"]
+  expect mistakes_in("piste A")
+    == ["a:1: a line must begin with junction, run, lift, patroller or closed"]
   expect mistakes_in(each("junction", "junction A: B")) == [`a:1: expected "junction NAME"`]
   expect mistakes_in(each("run A", "run A: Top, 5 min", "run A: Top -> Base, 5 min, closed"))
     == [`a:1: expected "run NAME: TOP -> BOTTOM, 5 min"`]
@@ -66,6 +67,20 @@ test "a bad or repeated name is refused, though a run and a lift can share one" 
 test "every mistake is reported, in the order of the lines" {
   expect mistakes_in("run A: Top -> Bsae, 5 min\njunction")
     == [`a:1: there's no junction named "Bsae"`, `a:2: expected "junction NAME"`]
+}
+
+test "a closed run or lift is left out, and nothing else is" {
+  closures = "closed run face #2\nclosed lift Gully\nclosed lift Gully"
+  others = "run Gully: Top -> Base, 3 min\nlift Gully: Base -> Top, 4 min, stops 17:00"
+  open = read_one("{closures}\n{every_kind}\n{others}")
+  expect open.runs.map(run => run.name) == ["Gully"]
+  expect open.lifts.map(lift => lift.name) == ["Chair"]
+}
+
+test "only a run or a lift that exists can be closed" {
+  expect mistakes_in("closed run Face") == [`a:1: there's no run named "Face"`]
+  expect mistakes_in(each("closed", "closed Face", "closed junction Top"))
+    == [`a:1: expected "closed run NAME" or "closed lift NAME"`]
 }
 
 test "damaged input is read or refused, without a panic" (position: u16, new_byte: u8?) {
