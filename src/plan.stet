@@ -1,0 +1,228 @@
+// A plan, and the rules that it has to keep. The search only proposes routes. They become a Plan,
+// which is all that can be printed, by passing the check here.
+import ./clock { Time }
+import ./mountain { JunctionId, LiftId, Mountain, Patroller, RunId }
+
+// To `ski` a run is only to travel down it.
+pub type Action = clear(RunId) | ski(RunId) | ride(LiftId)
+
+pub data Leg { action: Action, from: JunctionId, to: JunctionId, start: Time, end: Time }
+pub type Route = List<Leg>
+
+pub type Plan {
+  pub readonly mountain: Mountain,
+  pub readonly routes: List<Route>,  // One for each patroller, in the same order.
+  pub readonly missed: List<RunId>,
+}
+  claim can_be_followed(@mountain, @routes)
+  claim lifts_are_running(@mountain, @routes)
+  claim feeders_come_first(@mountain, @routes)
+  claim lists_missed_runs(@mountain, @routes, @missed)
+
+// The rules, as they're stated for the proofs.
+
+spec fn is_on_map(mountain: Mountain, leg: Leg) -> Bool {
+  match leg.action {
+    :clear(id) | :ski(id) => mountain.runs.get(Int(id)) is some(run)
+      and leg.from == run.top
+      and leg.to == run.bottom
+      and leg.end == leg.start + run.minutes
+    :ride(id) => mountain.lifts.get(Int(id)) is some(lift)
+      and leg.from == lift.from
+      and leg.to == lift.to
+      and leg.end == leg.start + lift.minutes
+  }
+}
+
+spec fn is_unbroken(patroller: Patroller, route: [Leg]) -> Bool {
+  every i, leg in route {
+    if i == 0 {
+      leg.from == patroller.junction and leg.start >= patroller.starts
+    } else {
+      leg.from == route[i - 1].to and leg.start >= route[i - 1].end
+    }
+  }
+}
+
+spec fn can_be_followed(mountain: Mountain, routes: [Route]) -> Bool {
+  routes.size == mountain.patrollers.size and every i, route in routes {
+    is_unbroken(mountain.patrollers[i], route) and every leg in route { is_on_map(mountain, leg) }
+  }
+}
+
+spec fn beats_the_stop(mountain: Mountain, leg: Leg) -> Bool {
+  :ride(id) = leg.action else return true
+  mountain.lifts.get(Int(id)) is some(lift) and leg.end <= lift.stops
+}
+
+spec fn lifts_are_running(mountain: Mountain, routes: [Route]) -> Bool {
+  every route in routes {
+    every leg in route { beats_the_stop(mountain, leg) }
+  }
+}
+
+spec fn clears(leg: Leg, run: Int) -> Bool { leg.action is :clear(id) and Int(id) == run }
+
+spec fn is_cleared(routes: [Route], run: Int) -> Bool {
+  any route in routes {
+    any leg in route { clears(leg, run) }
+  }
+}
+
+spec fn is_cleared_by(routes: [Route], run: Int, time: Int) -> Bool {
+  any route in routes {
+    any leg in route { clears(leg, run) and leg.end <= time }
+  }
+}
+
+// Whoever clears a run from this junction waits until `feeder` has been cleared.
+spec fn waits_for(routes: [Route], junction: JunctionId, feeder: Int) -> Bool {
+  every route in routes {
+    every leg in route {
+      if leg.action is :clear(_) and leg.from == junction {
+        is_cleared_by(routes, feeder, leg.start)
+      }
+    }
+  }
+}
+
+spec fn feeders_come_first(mountain: Mountain, routes: [Route]) -> Bool {
+  every feeder, run in mountain.runs { waits_for(routes, run.bottom, feeder) }
+}
+
+spec fn lists_missed_runs(mountain: Mountain, routes: [Route], missed: [RunId]) -> Bool {
+  (every id in missed {
+    Int(id) < mountain.runs.size and not is_cleared(routes, Int(id))
+  })
+    and every run in 0..mountain.runs.size {
+      is_cleared(routes, run) or any id in missed { Int(id) == run }
+    }
+}
+
+// A way down that a skier could take: each run begins where the one before it ends.
+spec fn is_descent(mountain: Mountain, descent: [Size]) -> Bool {
+  (every run in descent { run < mountain.runs.size }) and every i in 1..descent.size {
+    mountain.runs[descent[i - 1]].bottom == mountain.runs[descent[i]].top
+  }
+}
+
+// The harm that the order is there to prevent: by the time that a run is called clear, there's no
+// uncleared run, however far above it, from which a stray skier could still come down.
+pub proof fn nobody_is_left_above(plan: Plan, descent: [Size], time: Int) {
+  require descent.size > 0, is_descent(plan.mountain, descent)
+  require is_cleared_by(plan.routes, descent[descent.size - 1], time)
+  claim is_cleared_by(plan.routes, descent[0], time)
+
+  if descent.size > 1 {
+    nobody_is_left_above(plan, descent[1..], time)
+    prove waits_for(plan.routes, plan.mountain.runs[descent[1]].top, descent[0])
+  }
+}
+
+// Returns none if the routes break a rule.
+pub fn Plan.checked(mountain: Mountain, routes: [Route]) -> Plan? {
+  claim (result is not none)
+    == (can_be_followed(mountain, routes)
+      and lifts_are_running(mountain, routes)
+      and feeders_come_first(mountain, routes))
+  claim if result is some(plan) { plan.mountain == mountain and plan.routes == routes }
+
+  if routes.size != mountain.patrollers.size { return none }
+  for i, route in routes {
+    if not check_route(mountain, mountain.patrollers[i], route) { return none }
+  }
+
+  if not check_order(mountain, routes) { return none }
+  Plan { mountain, routes, missed: find_missed(mountain, routes) }
+}
+
+pub fn Plan.is_complete(self) -> Bool {
+  claim result == every run in 0..@mountain.runs.size { is_cleared(@routes, run) }
+
+  @missed.is_empty()
+}
+
+fn check_route(mountain: Mountain, patroller: Patroller, route: [Leg]) -> Bool {
+  claim result
+    == (is_unbroken(patroller, route)
+      and every leg in route { is_on_map(mountain, leg) and beats_the_stop(mountain, leg) })
+
+  var junction = patroller.junction, free_at = patroller.starts
+  for i, leg in route {
+    invariant junction == if i == 0 { patroller.junction } else { route[i - 1].to }
+    invariant free_at == if i == 0 { patroller.starts } else { route[i - 1].end }
+
+    if leg.from != junction or leg.start < free_at or not check_leg(mountain, leg) { return false }
+    junction = leg.to
+    free_at = leg.end
+  }
+
+  true
+}
+
+fn check_leg(mountain: Mountain, leg: Leg) -> Bool {
+  claim result == (is_on_map(mountain, leg) and beats_the_stop(mountain, leg))
+
+  actual = (leg.from, leg.to, leg.end - leg.start)
+  match leg.action {
+    :clear(id) | :ski(id) => {
+      run = mountain.runs.get(Int(id)) else return false
+      actual == (run.top, run.bottom, run.minutes)
+    }
+    :ride(id) => {
+      lift = mountain.lifts.get(Int(id)) else return false
+      actual == (lift.from, lift.to, lift.minutes) and leg.end <= lift.stops
+    }
+  }
+}
+
+fn check_order(mountain: Mountain, routes: [Route]) -> Bool {
+  claim result == feeders_come_first(mountain, routes)
+
+  for feeder, run in mountain.runs {
+    if not check_feeder(routes, run.bottom, feeder) { return false }
+  }
+
+  true
+}
+
+fn check_feeder(routes: [Route], junction: JunctionId, feeder: Int) -> Bool {
+  claim result == waits_for(routes, junction, feeder)
+
+  cleared = cleared_at(routes, feeder)
+  routes.all(route => route.all(leg => {
+    leg.action is not :clear(_)
+      or leg.from != junction
+      or (cleared is some(time) and time <= leg.start)
+  }))
+}
+
+// Returns when the run has first been cleared to its bottom, if it ever is.
+fn cleared_at(routes: [Route], run: Int) -> Time? {
+  claim (result is not none) == is_cleared(routes, run)
+  claim every time: Int {
+    is_cleared_by(routes, run, time) == (result is some(end) and end <= time)
+  }
+
+  var earliest: Time? = none
+  for route in routes {
+    for leg in route {
+      if leg.action is :clear(id) and Int(id) == run {
+        earliest = min(earliest else leg.end, leg.end)
+      }
+    }
+  }
+
+  earliest
+}
+
+fn find_missed(mountain: Mountain, routes: [Route]) -> List<RunId> {
+  claim lists_missed_runs(mountain, routes, result)
+
+  var missed = List<RunId>()
+  for id: RunId, _ in mountain.runs {
+    if cleared_at(routes, Int(id)) is none { missed.push(id) }
+  }
+
+  missed
+}

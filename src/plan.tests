@@ -1,0 +1,59 @@
+import ./helpers { mountain_of }
+
+// Two runs feed into Lower.
+fn fork(lift_stops: Str) -> Mountain {
+  mountain_of("""
+    run Left: A -> B, 4 min
+    run Right: A -> B, 6 min
+    run Lower: B -> C, 3 min
+    lift Chair: B -> A, 5 min, stops {lift_stops}
+    patroller Ana: A, starts 00:01
+    patroller Ben: A, starts 00:01
+    """)
+}
+
+const left = RunId(0)
+const right = RunId(1)
+const lower = RunId(2)
+
+fn leg_of(action: Action, from: Int, to: Int, start: Time, end: Time) -> Leg {
+  Leg { action, from: JunctionId(from), to: JunctionId(to), start, end }
+}
+
+const clear_left = leg_of(:clear(left), 0, 1, 1, 5)
+const clear_right = leg_of(:clear(right), 0, 1, 1, 7)
+
+fn clear_lower(start: Time) -> Leg { leg_of(:clear(lower), 1, 2, start, start + 3) }
+
+// Returns the runs that are missed, or none if the routes are refused.
+fn verdict(ana: Route, ben: Route, lift_stops: Str = "01:00") -> List<RunId>? {
+  Plan.checked(fork(lift_stops), [ana, ben])?.missed
+}
+
+test "a run waits until all of its feeders are cleared to the bottom" {
+  expect verdict([clear_left, clear_lower(7)], [clear_right]) == []
+  expect verdict([clear_left, clear_lower(6)], [clear_right]) is none
+  expect verdict([clear_left, clear_lower(7)], []) is none
+}
+
+test "skiing a run doesn't clear it" {
+  ski_right = Leg { ..clear_right, action: :ski(right) }
+  expect verdict([clear_left], [ski_right]) == [right, lower]
+  expect verdict([clear_left, clear_lower(7)], [ski_right]) is none
+}
+
+test "a ride can end just as its lift stops, but no later" {
+  lap = [clear_left, leg_of(:ride(LiftId(0)), 1, 0, 5, 10)]
+  expect verdict(lap, [], lift_stops: "00:10") == [right, lower]
+  expect verdict(lap, [], lift_stops: "00:09") is none
+}
+
+test "a route that can't be followed is refused" {
+  expect verdict([leg_of(:clear(left), 0, 1, 0, 4)], []) is none  // Before Ana starts.
+  expect verdict([leg_of(:clear(left), 0, 1, 1, 4)], []) is none  // Too fast.
+  expect verdict([leg_of(:clear(left), 0, 2, 1, 5)], []) is none  // To the wrong place.
+  expect verdict([leg_of(:clear(RunId(3)), 0, 1, 1, 5)], []) is none  // No such run.
+  expect verdict([clear_left, leg_of(:clear(right), 0, 1, 5, 11)], []) is none  // No way back up.
+  expect verdict([clear_left, leg_of(:ski(lower), 1, 2, 4, 7)], []) is none  // Two legs at once.
+  expect Plan.checked(fork("01:00"), [[clear_left]]) is none  // Ben has no route.
+}
