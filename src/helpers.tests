@@ -1,9 +1,62 @@
 // Helpers that the tests share.
+import random
+import ./clock
 import ./input
-import ./mountain { Mountain }
+import ./mountain { JunctionId, Mountain }
 
 // Reads lines that can use the junctions A to F without declaring them.
 pub fn mountain_of(text: Str) -> Mountain {
   junctions = ["A", "B", "C", "D", "E", "F"].map(name => "junction {name}").join("\n")
   input.read([input.Source { name: "test", text: "{junctions}\n{text}" }])
+}
+
+// A small mountain at random, with plenty of ties, dead ends and lifts that stop too soon. Most of
+// its runs lead to a later junction, but now and then one makes a loop.
+pub fn random_mountain(seed: Int, max_runs: Int, max_patrollers: Int) -> Mountain {
+  var rng = random.new(seed), text = ""
+  names = ["A", "B", "C", "D", "E", "F"]
+  count = rng.between(2, names.size)
+  for i in 0..rng.between(1, max_runs) {
+    top = rng.below(count - 1)
+    bottom = if rng.chance(0.04) { rng.below(count) } else { rng.between(top + 1, count - 1) }
+    text += "run R{i}: {names[top]} -> {names[bottom]}, {rng.between(1, 6)} min\n"
+  }
+
+  for i in 0..rng.between(0, 4) {
+    from = rng.between(1, count - 1)
+    text += "lift L{i}: {names[from]} -> {names[rng.below(from)]}, {rng.between(1, 6)} min, "
+    text += "stops {clock.show(rng.below(40))}\n"
+  }
+
+  for i in 0..rng.between(1, max_patrollers) {
+    junction = if rng.chance(0.5) { 0 } else { rng.below(count) }
+    text += "patroller P{i}: {names[junction]}, starts {clock.show(rng.below(5))}\n"
+  }
+
+  mountain_of(text)
+}
+
+// A plain model of travel: tries every run and lift until no arrival gets any earlier.
+pub fn earliest_arrival(
+  mountain: Mountain,
+  from: JunctionId,
+  to: JunctionId,
+  leaving: Int,
+) -> Int? {
+  var reached = Map.of_pairs([(from, leaving)])
+  for _ in mountain.junctions {
+    for run in mountain.runs {
+      arrival = (reached.get(run.top) else continue) + run.minutes
+      reached[run.bottom] = min(arrival, reached.get(run.bottom) else arrival)
+    }
+
+    for lift in mountain.lifts {
+      arrival = (reached.get(lift.from) else continue) + lift.minutes
+      if arrival <= lift.stops {
+        reached[lift.to] = min(arrival, reached.get(lift.to) else arrival)
+      }
+    }
+  }
+
+  reached.get(to)
 }

@@ -1,0 +1,130 @@
+// The quickest way between two junctions. It depends on when you leave, since lifts stop, but
+// nothing ever opens, so it never pays to wait on the way.
+import ./clock { Time }
+import ./mountain { JunctionId, LiftId, Mountain, RunId }
+import ./plan { Action, Leg }
+
+// The `leave_by` of a way that has no lifts.
+const any_time = Int.max_value()
+
+// A run or a lift, as a means of getting somewhere.
+type Link { action: Action, from: JunctionId, to: JunctionId, minutes: Int, stops: Time? }
+
+// A way to some destination. `first_link` is its first step, unless it's already there.
+type Way { minutes: Int, leave_by: Int, first_link: Size }
+
+// The ways to one destination. Those from junction j are `ways[offsets[j]..offsets[j + 1]]`. They
+// are quickest first, and each can be taken later than the one before it.
+type Approaches { offsets: List<Size>, ways: List<Way> }
+
+pub type Travel { links: List<Link>, to: List<Approaches> }
+
+// Works out every way that can still be taken at the time `since`.
+pub fn Travel.new(mountain: Mountain, since: Time) -> Travel {
+  links = links_of(mountain)
+  var links_into = List.filled(mountain.junctions.size, List<Size>())
+  for index, link in links { links_into[Int(link.to)].push(index) }
+
+  to = List.filled_by(mountain.junctions.size, goal => approaches(links, links_into, goal, since))
+  Travel { links, to }
+}
+
+fn links_of(mountain: Mountain) -> List<Link> {
+  var links = List<Link>()
+  for id: RunId, run in mountain.runs {
+    links.push(Link {
+      action: :ski(id),
+      from: run.top,
+      to: run.bottom,
+      minutes: run.minutes,
+      stops: none,
+    })
+  }
+
+  for id: LiftId, lift in mountain.lifts {
+    links.push(Link {
+      action: :ride(id),
+      from: lift.from,
+      to: lift.to,
+      minutes: lift.minutes,
+      stops: lift.stops,
+    })
+  }
+
+  links
+}
+
+// Dijkstra's search, backward from the goal. It keeps a slower way from a junction only if that can
+// be taken later than all of the quicker ones.
+fn approaches(links: [Link], links_into: [List<Size>], goal: Size, since: Time) -> Approaches {
+  var found = List.filled(links_into.size, List<Way>()), queue = Heap<(Size, Way)>()
+  queue.push((goal, Way { minutes: 0, leave_by: any_time, first_link: 0 }), is_better)
+  while queue.pop(is_better) is some((junction, way)) {
+    if not adds_to(found[junction], way) { continue }
+    found[junction].push(way)
+    for index in links_into[junction] {
+      link = links[index]
+      longer = Way {
+        minutes: way.minutes + link.minutes,
+        leave_by: link.leave_by(way.leave_by),
+        first_link: index,
+      }
+
+      if longer.leave_by >= since and adds_to(found[Int(link.from)], longer) {
+        queue.push((Int(link.from), longer), is_better)
+      }
+    }
+  }
+
+  var offsets: List<Size> = [0], ways = List<Way>()
+  for from_junction in found {
+    ways.extend(from_junction)
+    offsets.push(ways.size)
+  }
+
+  Approaches { offsets, ways }
+}
+
+fn is_better(a: (Size, Way), b: (Size, Way)) -> Bool {
+  (a.1.minutes, b.1.leave_by) < (b.1.minutes, a.1.leave_by)
+}
+
+fn adds_to(quicker: [Way], way: Way) -> Bool {
+  last = quicker.last() else return true
+  way.leave_by > last.leave_by
+}
+
+// The latest time to set off along this link, so as to be off it before it stops and by
+// `arrive_by`.
+fn Link.leave_by(self, arrive_by: Int) -> Int {
+  deadline = min(arrive_by, @stops else any_time)
+  if deadline == any_time { any_time } else { deadline - @minutes }
+}
+
+fn Travel.quickest(self, from: JunctionId, to: JunctionId, leaving: Time) -> Way? {
+  all = @to[Int(to)]
+  for way in all.ways[all.offsets[Int(from)]..all.offsets[Int(from) + 1]] {
+    if leaving <= way.leave_by { return way }
+  }
+
+  none
+}
+
+// How long the quickest way takes, or none if there's no way at that time.
+pub fn Travel.minutes(self, from: JunctionId, to: JunctionId, leaving: Time) -> Int? {
+  @quickest(from, to, leaving)?.minutes
+}
+
+// The legs of the quickest way, or none if there's no way at that time.
+pub fn Travel.legs(self, from: JunctionId, to: JunctionId, leaving: Time) -> List<Leg>? {
+  var legs = List<Leg>(), junction = from, time = leaving
+  while junction != to {
+    link = @links[(try @quickest(junction, to, time)).first_link]
+    end = time + link.minutes
+    legs.push(Leg { action: link.action, from: junction, to: link.to, start: time, end })
+    junction = link.to
+    time = end
+  }
+
+  legs
+}
