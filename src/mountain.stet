@@ -1,4 +1,5 @@
 // What there is to sweep, and who is there to do it.
+import graph
 import ./clock { Minutes, Time }
 
 pub type JunctionId = index of Mountain.junctions
@@ -17,4 +18,27 @@ pub data Mountain {
   runs: List<Run> = [],
   lifts: List<Lift> = [],
   patrollers: List<Patroller> = [],
+}
+
+// The runs that begin at each junction.
+pub fn Mountain.runs_from(self) -> List<List<RunId>> {
+  var runs = List.filled(@junctions.size, List<RunId>())
+  for id: RunId, run in @runs { runs[Int(run.top)].push(id) }
+  runs
+}
+
+// The junctions, with an edge for each run.
+pub fn Mountain.slopes(self) -> graph.Graph {
+  graph.Graph.of_lists(@runs_from().map(ids => ids.map(id => Int(@runs[id].bottom))))
+}
+
+// The runs that feed into themselves, directly or through others, as a two-way traverse does.
+pub fn Mountain.loop_runs(self) -> List<RunId> {
+  component = @slopes().strongly_connected_components().labels
+  var ids = List<RunId>()
+  for id: RunId, run in @runs {
+    if component[Int(run.top)] == component[Int(run.bottom)] { ids.push(id) }
+  }
+
+  ids
 }

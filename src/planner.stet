@@ -1,0 +1,45 @@
+// Plans the sweep.
+import ./mountain { Mountain, PatrollerId }
+import ./plan { Leg, Plan, Route }
+import ./schedule { Job }
+import ./travel { Travel }
+
+pub fn plan_sweep(mountain: Mountain) -> Plan {
+  claim result.mountain == mountain
+
+  var routes = List<Route>()
+  if mountain.patrollers.map(patroller => patroller.starts).min() is some(first_start) {
+    travel = Travel(mountain, first_start)
+    var jobs = schedule.first_jobs(mountain)
+    _ = schedule.assign(mountain, travel, edit jobs)
+    for id: PatrollerId, _ in mountain.patrollers {
+      routes.push(route_of(mountain, travel, jobs, id))
+    }
+  }
+
+  Plan.checked(mountain, routes) else panic("the routes that were found break a rule")
+}
+
+// Patrollers set off as soon as they're free, while the most lifts are running, and do any waiting
+// at the top of their next run.
+fn route_of(mountain: Mountain, travel: Travel, jobs: [Job], id: PatrollerId) -> Route {
+  patroller = mountain.patrollers[id]
+  var route = List<Leg>(), junction = patroller.junction, free_at = patroller.starts
+  for job in jobs {
+    if job.patroller != id { continue }
+    run = mountain.runs[job.run]
+    route += travel.legs(junction, run.top, free_at)
+      else panic("a job goes to someone who can get there")
+    junction = run.bottom
+    free_at = job.start + run.minutes
+    route.push(Leg {
+      action: :clear(job.run),
+      from: run.top,
+      to: junction,
+      start: job.start,
+      end: free_at,
+    })
+  }
+
+  route
+}

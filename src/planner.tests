@@ -1,0 +1,55 @@
+import ./helpers { earliest_arrival, mountain_of, random_mountain }
+
+fn missed_names(text: Str) -> List<Text> {
+  plan = plan_sweep(mountain_of(text))
+  plan.missed.map(id => plan.mountain.runs[id].name)
+}
+
+const fork = """
+  run Left: A -> B, 4 min
+  run Right: A -> B, 4 min
+  run Lower: B -> C, 3 min
+  patroller Ana: A, starts 16:00
+  """
+
+test "a second lap is made only if the lift runs until the top" {
+  expect missed_names("{fork}\nlift Chair: B -> A, 5 min, stops 16:09") == []
+  expect missed_names("{fork}\nlift Chair: B -> A, 5 min, stops 16:08").size == 2
+}
+
+test "a run that's skied to reach a lift is cleared later, on a second visit" {
+  plan = plan_sweep(mountain_of("{fork}\nlift Gondola: C -> A, 5 min, stops 17:00"))
+  expect plan.routes[0].map(leg => (leg.action is :clear(_), leg.end - 960))
+    == [(true, 4), (false, 7), (false, 12), (true, 16), (true, 19)]
+}
+
+test "a closed run doesn't hold back the run below it" {
+  expect missed_names("{fork}\nclosed run Left") == []
+}
+
+test "a loop and the runs below it are missed, and those above it are cleared" {
+  expect missed_names("{fork}\nclosed run Left\nrun Back: C -> B, 1 min\nrun Out: C -> D, 1 min")
+    == ["Lower", "Back", "Out"]
+}
+
+test "with no patrollers, every run is missed" {
+  expect missed_names("run Only: A -> B, 1 min") == ["Only"]
+}
+
+// plan_sweep panics if its routes break a rule, so this tests that too.
+test "no run is cleared twice, or missed while someone could still go and clear it" (seed: u32) {
+  mountain = random_mountain(seed, max_runs: 12, max_patrollers: 4)
+  plan = plan_sweep(mountain)
+  clearings = plan.routes.sum(route => route.count(leg => leg.action is :clear(_)))
+  expect clearings + plan.missed.size == mountain.runs.size
+
+  for id in plan.missed {
+    top = mountain.runs[id].top
+    if plan.missed.any(other => mountain.runs[other].bottom == top) { continue }
+    for i, patroller in mountain.patrollers {
+      junction = plan.routes[i].last()?.to else patroller.junction
+      free_at = plan.routes[i].last()?.end else patroller.starts
+      expect earliest_arrival(mountain, junction, top, free_at) is none
+    }
+  }
+}
