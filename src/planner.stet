@@ -4,17 +4,13 @@ import ./plan { Leg, Plan, Route }
 import ./schedule { Job }
 import ./travel { Travel }
 
-pub fn plan_sweep(mountain: Mountain) -> Plan {
+pub fn plan_sweep(mountain: Mountain, travel: Travel) -> Plan {
   claim result.mountain == mountain
 
-  var routes = List<Route>()
-  if mountain.patrollers.map(patroller => patroller.starts).min() is some(first_start) {
-    travel = Travel(mountain, first_start)
-    var jobs = schedule.first_jobs(mountain)
-    _ = schedule.assign(mountain, travel, edit jobs)
-    for id: PatrollerId, _ in mountain.patrollers {
-      routes.push(route_of(mountain, travel, jobs, id))
-    }
+  var jobs = schedule.first_jobs(mountain), routes = List<Route>()
+  _ = schedule.assign(mountain, travel, edit jobs)
+  for id: PatrollerId, _ in mountain.patrollers {
+    routes.push(route_of(mountain, travel, jobs, id))
   }
 
   Plan.checked(mountain, routes) else panic("the routes that were found break a rule")

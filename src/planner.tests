@@ -1,7 +1,9 @@
 import ./helpers { earliest_arrival, mountain_of, random_mountain }
 
+fn plan_for(mountain: Mountain) -> Plan { plan_sweep(mountain, Travel(mountain)) }
+
 fn missed_names(text: Str) -> List<Text> {
-  plan = plan_sweep(mountain_of(text))
+  plan = plan_for(mountain_of(text))
   plan.missed.map(id => plan.mountain.runs[id].name)
 }
 
@@ -18,7 +20,7 @@ test "a second lap is made only if the lift runs until the top" {
 }
 
 test "a run that's skied to reach a lift is cleared later, on a second visit" {
-  plan = plan_sweep(mountain_of("{fork}\nlift Gondola: C -> A, 5 min, stops 17:00"))
+  plan = plan_for(mountain_of("{fork}\nlift Gondola: C -> A, 5 min, stops 17:00"))
   expect plan.routes[0].map(leg => (leg.action is :clear(_), leg.end - 960))
     == [(true, 4), (false, 7), (false, 12), (true, 16), (true, 19)]
 }
@@ -39,7 +41,7 @@ test "with no patrollers, every run is missed" {
 // plan_sweep panics if its routes break a rule, so this tests that too.
 test "no run is cleared twice, or missed while someone could still go and clear it" (seed: u32) {
   mountain = random_mountain(seed, max_runs: 12, max_patrollers: 4)
-  plan = plan_sweep(mountain)
+  plan = plan_for(mountain)
   clearings = plan.routes.sum(route => route.count(leg => leg.action is :clear(_)))
   expect clearings + plan.missed.size == mountain.runs.size
 

@@ -19,8 +19,9 @@ type Approaches { offsets: List<Size>, ways: List<Way> }
 
 pub type Travel { links: List<Link>, to: List<Approaches> }
 
-// Works out every way that can still be taken at the time `since`.
-pub fn Travel.new(mountain: Mountain, since: Time) -> Travel {
+// Works out every way that can still be taken when the first patroller starts.
+pub fn Travel.new(mountain: Mountain) -> Travel {
+  since = mountain.patrollers.map(patroller => patroller.starts).min() else 0
   links = links_of(mountain)
   var links_into = List.filled(mountain.junctions.size, List<Size>())
   for index, link in links { links_into[Int(link.to)].push(index) }

@@ -1,15 +1,12 @@
 import ./helpers { earliest_arrival, mountain_of, random_mountain }
 
 test "takes a slower way once the quick lift can't be ridden to its top" {
-  travel = Travel(
-    mountain_of("""
-      run Link: C -> D, 2 min
-      lift Express: C -> A, 5 min, stops 00:20
-      lift Old: D -> B, 6 min, stops 00:40
-      lift Tow: B -> A, 3 min, stops 00:35
-      """),
-    0,
-  )
+  travel = Travel(mountain_of("""
+    run Link: C -> D, 2 min
+    lift Express: C -> A, 5 min, stops 00:20
+    lift Old: D -> B, 6 min, stops 00:40
+    lift Tow: B -> A, 3 min, stops 00:35
+    """))
   a = JunctionId(0)
   c = JunctionId(2)
   expect travel.minutes(c, a, 15) == 5
@@ -21,10 +18,10 @@ test "takes a slower way once the quick lift can't be ridden to its top" {
 
 test "agrees with a plain model, at every time" (seed: u32) {
   mountain = random_mountain(seed, max_runs: 8, max_patrollers: 1)
-  travel = Travel(mountain, 3)
+  travel = Travel(mountain)
   for from: JunctionId, _ in mountain.junctions {
     for to: JunctionId, _ in mountain.junctions {
-      for leaving in 3..41 {
+      for leaving in mountain.patrollers[0].starts..41 {
         expected = earliest_arrival(mountain, from, to, leaving).map(time => time - leaving)
         expect travel.minutes(from, to, leaving) == expected
         expect travel.legs(from, to, leaving).map(legs => legs.sum(leg => leg.end - leg.start))

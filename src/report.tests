@@ -1,0 +1,93 @@
+import ./helpers { mountain_of, random_mountain }
+import ./planner
+
+fn report_on(mountain: Mountain) -> Text {
+  travel = Travel(mountain)
+  render(planner.plan_sweep(mountain, travel), travel)
+}
+
+test "shows each kind of leg, who is waited for, and who has nothing to do" {
+  mountain = mountain_of("""
+    run Ridge: A -> B, 20 min
+    run Glade: C -> B, 2 min
+    run Home: B -> D, 3 min
+    run Track: E -> F, 1 min
+    lift Tow: F -> C, 4 min, stops 16:30
+    patroller Ana: A, starts 16:00
+    patroller Ben: E, starts 16:00
+    patroller Cy: D, starts 16:00
+    """)
+  travel = Travel(mountain)
+  ben = travel.legs(JunctionId(4), JunctionId(2), 960) else panic("the tow is running")
+  routes: List<List<Leg>> = [
+    [clearing(mountain, 0, 960)],
+    ben + [clearing(mountain, 1, 965), clearing(mountain, 2, 980)],
+    [],
+  ]
+  plan = Plan.checked(mountain, routes) else panic("these routes keep the rules")
+  expect render(plan, travel) == """
+    INCOMPLETE: 1 of 4 open runs will NOT be cleared.
+
+    Runs missed
+      Track: no way was found to get anyone to E without missing another run
+
+    Ana: clears 1 run, 20 min on the move, ends at B
+      16:00-16:20  CLEAR  Ridge  A -> B
+
+    Ben: clears 2 runs, 10 min on the move, ends at D
+      16:00-16:01  ski    Track  E -> F  travel only
+      16:01-16:05  ride   Tow    F -> C  stops 16:30
+      16:05-16:07  CLEAR  Glade  C -> B
+      16:07-16:20  wait          at B
+      16:20-16:23  CLEAR  Home   B -> D  after Ridge (Ana)
+
+    Cy: at D, with no run to clear
+
+    """
+}
+
+fn clearing(mountain: Mountain, index: Size, start: Time) -> Leg {
+  run = mountain.runs[index]
+  Leg {
+    action: :clear(RunId(index)),
+    from: run.top,
+    to: run.bottom,
+    start,
+    end: start + run.minutes,
+  }
+}
+
+test "says why each run is missed" {
+  expect report_on(mountain_of("""
+    run Bowl: A -> B, 5 min
+    run Exit: B -> C, 5 min
+    run Out: D -> E, 5 min
+    run Back: E -> D, 5 min
+    lift Chair: B -> A, 5 min, stops 16:04
+    patroller Ana: B, starts 16:00
+    """))
+    == """
+      INCOMPLETE: 4 of 4 open runs will NOT be cleared.
+
+      Runs missed
+        Bowl: nobody can get to A by open runs and running lifts
+        Exit: it's fed by Bowl, which is missed
+        Out: it's in a loop of runs that feed each other, so none can go first
+        Back: it's in a loop of runs that feed each other, so none can go first
+
+      Ana: at B, with no run to clear
+
+      """
+}
+
+expect report_on(mountain_of("run X: A -> B, 1 min\nclosed run X")) == "COMPLETE: no run is open.\n"
+
+test "each open run is printed once, as cleared or as missed" (seed: u32) {
+  mountain = random_mountain(seed, max_runs: 8, max_patrollers: 3)
+  text = report_on(mountain)
+  for run in mountain.runs {
+    expect text.count("CLEAR  {run.name} ") + text.count("\n  {run.name}: ") == 1
+  }
+
+  expect text.starts_with("COMPLETE") == (text.count("CLEAR  ") == mountain.runs.size)
+}
