@@ -5,7 +5,7 @@ import ./mountain { JunctionId, Lift, Mountain, Patroller, Run }
 
 pub data Source { name: Text, text: Text }
 
-// Each mistake is a message that begins with its file and line.
+// A message for each mistake. If it's in one line, it begins with that line's place.
 pub data InvalidInput { mistakes: List<Text> }
 
 // What's wrong with one line.
@@ -46,6 +46,9 @@ pub fn read(sources: [Source]) -> Mountain {
   if not mistakes.is_empty() {
     fail InvalidInput { mistakes: mistakes.sorted().map(((_, message)) => message) }
   }
+
+  // A forgotten or empty file mustn't pass for a mountain that's been swept.
+  if reader.mountain.runs.is_empty() { fail InvalidInput { mistakes: ["the files have no runs"] } }
 
   reader.open_mountain()
 }
