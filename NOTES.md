@@ -20,3 +20,11 @@
 
 ## Other rules
 - The same files always give the same plan.
+- A run feeds into every run that begins at the junction where it ends. A run can be started in the
+  same minute that its last feeder is finished.
+- A run is cleared once, by one patroller, and clearing it takes its usual skiing time.
+- Getting on or off a lift takes no time, and any number of patrollers can share a lift or a run.
+- Patrollers travel by the quickest way as soon as they're free, and wait at the top of the run.
+- Runs that feed each other in a loop can never be cleared, since none can go first. They and the
+  runs below them are missed, and the rest of the mountain is still planned.
+- Files that have no runs at all are refused. If every run is closed, the plan is complete.

@@ -2,13 +2,14 @@
 import ./mountain { Mountain, PatrollerId }
 import ./plan { Leg, Plan, Route }
 import ./schedule { Job }
+import ./search
 import ./travel { Travel }
 
 pub fn plan_sweep(mountain: Mountain, travel: Travel) -> Plan {
   claim result.mountain == mountain
 
-  var jobs = schedule.first_jobs(mountain), routes = List<Route>()
-  _ = schedule.assign(mountain, travel, edit jobs)
+  jobs = search.best_jobs(mountain, travel)
+  var routes = List<Route>()
   for id: PatrollerId, _ in mountain.patrollers {
     routes.push(route_of(mountain, travel, jobs, id))
   }

@@ -53,7 +53,7 @@ fn why_missed(plan: Plan, travel: Travel, top: JunctionId) -> Text {
   }
 
   place = mountain.junctions[top]
-  if mountain.patrollers.all(p => travel.minutes(p.junction, top, p.starts) is none) {
+  if not travel.anyone_can_reach(mountain.patrollers, top) {
     return "nobody can get to {place} by open runs and running lifts"
   }
 

@@ -26,15 +26,23 @@ type Progress { junction: JunctionId, free_at: Time, moving: Int = 0 }
 type Offer { patroller: PatrollerId, start: Time, trip: Int }
 
 // Returns the jobs with nobody assigned, and those with the longest descent below them first. Runs
-// in a loop or below one are left out, since they can never be cleared.
-pub fn first_jobs(mountain: Mountain) -> List<Job> {
+// that are in a loop or out of reach, and those below them, are left out, since no plan clears
+// them.
+pub fn first_jobs(mountain: Mountain, travel: Travel) -> List<Job> {
   slopes = mountain.slopes()
-  is_below_loop = slopes.reached(mountain.loop_runs().map(id => Int(mountain.runs[id].top)))
+  in_loop = mountain.loop_runs().map(id => mountain.runs[id])
+  out_of_reach =
+    mountain.runs.filter(run => not travel.anyone_can_reach(mountain.patrollers, run.top))
+  is_blocked = slopes.reached((in_loop + out_of_reach).map(run => Int(run.bottom)))
   runs_from = mountain.runs_from()
 
   var descent = List.filled(mountain.junctions.size, 0), jobs = List<Job>()
   for junction in slopes.strongly_connected_components().order {  // From the bottom up.
-    if is_below_loop[junction] { continue }
+    if is_blocked[junction]
+        or not travel.anyone_can_reach(mountain.patrollers, JunctionId(junction)) {
+      continue
+    }
+
     for id in runs_from[junction] {
       run = mountain.runs[id]
       descent[junction] = max(descent[junction], run.minutes + descent[Int(run.bottom)])

@@ -1,7 +1,7 @@
 // The quickest way between two junctions. It depends on when you leave, since lifts stop, but
 // nothing ever opens, so it never pays to wait on the way.
 import ./clock { Time }
-import ./mountain { JunctionId, LiftId, Mountain, RunId }
+import ./mountain { JunctionId, LiftId, Mountain, Patroller, RunId }
 import ./plan { Action, Leg }
 
 // The `leave_by` of a way that has no lifts.
@@ -114,6 +114,10 @@ fn Travel.quickest(self, from: JunctionId, to: JunctionId, leaving: Time) -> Way
 // How long the quickest way takes, or none if there's no way at that time.
 pub fn Travel.minutes(self, from: JunctionId, to: JunctionId, leaving: Time) -> Int? {
   @quickest(from, to, leaving)?.minutes
+}
+
+pub fn Travel.anyone_can_reach(self, patrollers: [Patroller], junction: JunctionId) -> Bool {
+  patrollers.any(patroller => @minutes(patroller.junction, junction, patroller.starts) is not none)
 }
 
 // The legs of the quickest way, or none if there's no way at that time.

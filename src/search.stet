@@ -1,0 +1,160 @@
+// Improves a list of jobs by simulated annealing. It counts its steps and never reads the clock, so
+// the same mountain always gets the same plan.
+import random { Rng }
+import ./mountain { Mountain, PatrollerId }
+import ./schedule { Job, Score }
+import ./travel { Travel }
+
+// Each round runs a search from each of these temperatures, which are in units of an average run's
+// time. Cool ones polish a plan, and hot ones can escape from one that misses a run.
+const polishing_heats = [0.2, 0.5, 1.0, 2.0]
+const escaping_heats = [1.0, 2.0, 4.0, 8.0]
+
+// How far a search's temperature falls, as a share of where it began.
+const cooling = 0.05
+
+// What a missed run costs, in the same units.
+const miss_cost = 6.0
+
+// How many more rounds to spend on runs that are missed, though someone can reach them.
+const max_escaping_rounds = 5
+
+// A search takes more steps when there are more jobs to arrange. But each step times every job, so
+// past a point a larger mountain gets fewer.
+const steps_per_pair_of_jobs = 250
+const max_jobs_timed = 50_000_000
+
+// Sorting is slow beside a step, and the order drifts slowly.
+const steps_between_sorts = 16
+
+type Candidate { jobs: List<Job>, score: Score }
+
+// Returns the best list of jobs that it finds, with their patrollers and times set.
+pub fn best_jobs(mountain: Mountain, travel: Travel) -> List<Job> {
+  var best = candidate(mountain, travel, schedule.first_jobs(mountain, travel))
+  if best.score.missed == mountain.runs.size { return best.jobs }
+
+  var seeds = random.new(0)
+  improve(mountain, travel, edit best, polishing_heats, edit seeds)
+  for _ in 0..max_escaping_rounds {
+    if best.jobs.all(job => job.patroller is not none) { break }
+    improve(mountain, travel, edit best, escaping_heats, edit seeds)
+  }
+
+  improve(mountain, travel, edit best, polishing_heats, edit seeds)
+  best.jobs
+}
+
+// Runs one round, on several cores. Each search has its own seed, so their timing doesn't matter.
+fn improve(
+  mountain: Mountain,
+  travel: Travel,
+  edit best: Candidate,
+  heats: [F64],
+  edit seeds: Rng,
+) {
+  count = best.jobs.size
+  steps = min(steps_per_pair_of_jobs * count * count, max_jobs_timed / count)
+  seed = seeds.next()
+  var results = List.filled(heats.size, best)
+  results.parallel_each((index, edit result) => {
+    var rng = random.stream(seed, index)
+    anneal(mountain, travel, edit result, heats[index], steps, edit rng)
+  })
+
+  best = copy results.min_by(result => result.score) else panic("there's at least one search")
+}
+
+fn candidate(mountain: Mountain, travel: Travel, take jobs: List<Job>) -> Candidate {
+  score = schedule.assign(mountain, travel, edit jobs)
+  Candidate { jobs, score }
+}
+
+fn anneal(
+  mountain: Mountain,
+  travel: Travel,
+  edit best: Candidate,
+  heat: F64,
+  steps: Int,
+  edit rng: Rng,
+) {
+  run_minutes = F64(mountain.runs.sum(run => run.minutes)) / F64(mountain.runs.size)
+  var current = copy best
+  for step in 0..steps {
+    temperature = run_minutes * heat * F64(cooling).pow(F64(step) / F64(steps))
+    var jobs = copy current.jobs
+    change(mountain, edit jobs, edit rng)
+    trial = candidate(mountain, travel, jobs)
+    if trial.score < best.score { best = trial }
+    rise = cost(mountain, trial.score, run_minutes) - cost(mountain, current.score, run_minutes)
+    if rise <= 0.0 or rng.float() < (-rise / temperature).exp() {
+      current = trial
+      if step % steps_between_sorts == 0 { put_in_time_order(edit current.jobs) }
+    }
+  }
+}
+
+// A score as one number, in minutes, to steer by. The best candidate is still chosen by its score.
+fn cost(mountain: Mountain, score: Score, run_minutes: F64) -> F64 {
+  typical_work = (F64(score.strain) / F64(mountain.patrollers.size)).sqrt()
+  miss_cost * run_minutes * F64(score.missed) + F64(score.finish) + typical_work
+}
+
+// This changes no times, but makes neighbors in the list neighbors in time, which the moves rely
+// on.
+fn put_in_time_order(edit jobs: List<Job>) {
+  jobs.sort_by_int(job => if job.patroller is none { Int.max_value() } else { job.start })
+}
+
+// Makes one random change. Whatever it leaves unassigned or out of reach, `schedule.assign` mends.
+fn change(mountain: Mountain, edit jobs: List<Job>, edit rng: Rng) {
+  at = rng.below(jobs.size)
+  someone = PatrollerId(rng.below(mountain.patrollers.size))
+  reach = if rng.chance(0.7) { 2 * mountain.patrollers.size } else { jobs.size }
+  other = rng.between(max(at - reach, 0), min(at + reach, jobs.size - 1))
+  match rng.below(8) {
+    0 => jobs[at].patroller = someone
+    1 => move_job(mountain, edit jobs, at, other)
+    2 | 3 => {
+      jobs[at].patroller = if rng.chance(0.5) { someone } else { none }
+      move_job(mountain, edit jobs, at, other)
+    }
+    4 => trade(
+      edit jobs[min(at, other)..=max(at, other)],
+      jobs[at].patroller,
+      jobs[other].patroller,
+    )
+    5 | 6 => trade(edit jobs[at..], jobs[at].patroller, someone)
+    else => for edit job in jobs[min(at, other)..=max(at, other)] { job.patroller = none }
+  }
+}
+
+// Gives each of two patrollers the other's jobs.
+fn trade(edit jobs: [Job], a: PatrollerId?, b: PatrollerId?) {
+  for edit job in jobs {
+    if job.patroller == a { job.patroller = b } else if job.patroller == b { job.patroller = a }
+  }
+}
+
+// Moves a job past the others as far as `to`. The runs that have to stay before or after it go
+// along.
+fn move_job(mountain: Mountain, edit jobs: List<Job>, from: Size, to: Size) {
+  is_later = from < to
+  var is_linked = List.filled(mountain.junctions.size, false)
+  var moved = List<Job>(), free: Int = from
+  direction = if is_later { 1 } else { -1 }
+  for distance in 0..=(to - from).abs() {
+    job = jobs[from + direction * distance]
+    run = mountain.runs[job.run]
+    (near, far) = if is_later { (run.top, run.bottom) } else { (run.bottom, run.top) }
+    if distance == 0 or is_linked[Int(near)] {
+      is_linked[Int(far)] = true
+      moved.push(job)
+    } else {
+      jobs[free] = job
+      free += direction
+    }
+  }
+
+  for index, job in moved { jobs[free + direction * index] = job }
+}

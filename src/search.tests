@@ -1,0 +1,102 @@
+import ./helpers { earliest_arrival, mountain_of, random_mountain }
+import ./mountain { JunctionId, RunId }
+import ./plan { Plan }
+import ./planner
+
+fn plan_for(mountain: Mountain) -> Plan { planner.plan_sweep(mountain, Travel(mountain)) }
+
+// The runs missed, the finish, and the sum of the squares of each patroller's minutes on the move.
+type Outcome = (Int, Int, Int)
+
+fn outcome_of(plan: Plan) -> Outcome {
+  finish = plan.routes.filter_map(route => route.last()?.end).max() else 0
+  (plan.missed.size, finish, plan.routes.sum(route => route.sum(leg => leg.end - leg.start).pow(2)))
+}
+
+type Person { junction: JunctionId, free_at: Int, moving: Int }
+
+// A slow model: tries every choice of who clears which run next. `cleared` has each run's end.
+fn best_outcome(mountain: Mountain, people: List<Person>, cleared: Map<Int, Int>) -> Outcome {
+  var best: Outcome = (
+    mountain.runs.size - cleared.size,
+    cleared.values().max() else 0,
+    people.sum(person => person.moving.pow(2)),
+  )
+  for index, run in mountain.runs {
+    if cleared.has(index) { continue }
+    safe_at = feeders_end(mountain, cleared, run.top) else continue
+    for who, person in people {
+      arrival = earliest_arrival(mountain, person.junction, run.top, person.free_at) else continue
+      end = max(arrival, safe_at) + run.minutes
+      moving = person.moving + arrival - person.free_at + run.minutes
+      var next_people = copy people, next_cleared = copy cleared
+      next_people[who] = Person { junction: run.bottom, free_at: end, moving }
+      next_cleared[index] = end
+      best = min(best, best_outcome(mountain, next_people, next_cleared))
+    }
+  }
+
+  best
+}
+
+fn feeders_end(mountain: Mountain, cleared: Map<Int, Int>, junction: JunctionId) -> Int? {
+  var latest = 0
+  for index, run in mountain.runs {
+    if run.bottom == junction { latest = max(latest, try cleared.get(index)) }
+  }
+
+  latest
+}
+
+test "on small mountains, finds a plan that's as good as any" {
+  set_time_limit(120s)
+  for seed in 0..300 {
+    mountain = random_mountain(seed, max_runs: 5, max_patrollers: 3)
+    people =
+      mountain.patrollers.map(p => Person { junction: p.junction, free_at: p.starts, moving: 0 })
+    expect (seed, outcome_of(plan_for(mountain))) == (seed, best_outcome(mountain, people, Map()))
+  }
+}
+
+test "takes the short run first, when only that catches the last lift" {
+  plan = plan_for(mountain_of("""
+    run Long: A -> B, 9 min
+    run Short: A -> B, 2 min
+    lift Chair: B -> A, 5 min, stops 16:07
+    patroller Ana: A, starts 16:00
+    """))
+  expect plan.is_complete()
+}
+
+test "gives up one run to clear several, if it can't have both" {
+  plan = plan_for(mountain_of("""
+    run Long: A -> B, 30 min
+    run Upper: A -> C, 2 min
+    run Lower: C -> D, 2 min
+    patroller Ana: A, starts 16:00
+    """))
+  expect plan.missed.map(id => plan.mountain.runs[id].name) == ["Long"]
+}
+
+test "shares the work when that doesn't delay the finish" {
+  plan = plan_for(mountain_of("""
+    run Long: E -> F, 60 min
+    run Upper: A -> B, 5 min
+    run Lower: B -> C, 5 min
+    patroller Ana: A, starts 16:00
+    patroller Ben: B, starts 16:00
+    patroller Cy: E, starts 16:00
+    """))
+  expect plan.routes.map(route => route.size) == [1, 1, 1]
+}
+
+test "a moved job takes along the runs that depend on it, or that it depends on" {
+  mountain = mountain_of(
+    "run W: A -> B, 1 min\nrun X: E -> F, 1 min\nrun Y: B -> C, 1 min\nrun Z: E -> F, 1 min"
+  )
+  (from, to, expected) =
+    each((0, 3, "XZWY"), (0, 1, "XWYZ"), (2, 0, "WYXZ"), (3, 0, "ZWXY"), (1, 1, "WXYZ"))
+  var jobs = List.filled_by(4, index => Job { run: RunId(index) })
+  move_job(mountain, edit jobs, from, to)
+  expect jobs.map(job => mountain.runs[job.run].name).join("") == expected
+}
