@@ -40,6 +40,8 @@ fn main() -> u8 {
     return exit_bad_input
   }
 
+  for warning in input.warnings(mountain) { io.print_error("sweep: warning: {warning}") }
+
   travel = Travel(mountain)
   plan = planner.plan_sweep(mountain, travel)
   io.write_stdout(report.render(plan, travel)) catch e {

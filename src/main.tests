@@ -14,6 +14,7 @@ fn with_tool(scene: fn()) {
     ("on-time", "patroller Ana: Base, starts 16:22"),
     ("late", "patroller Ana: Base, starts 16:23"),
     ("typos", "patroller Ana: Bsae, starts 16:00\nclosed run Fcae"),
+    ("night", "patroller Ana: Base, starts 00:10"),
     ("empty", ""),
   ]
   scenarios.run(main, autostart: false, files: files, scene)
@@ -46,6 +47,12 @@ test "an incomplete plan exits with 1" with scenarios {
   with_tool(() => {
     expect run_command("hill late") == CommandResult { exit_code: 1, stdout }
   })
+}
+
+test "a start that's probably on the wrong day gets a warning" with scenarios {
+  stderr = "sweep: warning: Chair stops at 16:30, over 12 hours after Ana starts at 00:10. "
+    + "Write 4 pm as 16:00, and ten past midnight as 24:10.\n"
+  with_tool(() => { expect run_command("hill night").stderr == stderr })
 }
 
 fn refusal(stderr: Str) -> CommandResult { CommandResult { exit_code: 2, stderr } }
