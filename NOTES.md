@@ -19,7 +19,7 @@
    the last one ended and takes its full time, and none uses a closed run or lift.
 
 ## Other rules
-- The same files always give the same plan.
+- The same files and options always give the same plan.
 - A run feeds into every run that begins at the junction where it ends. A run can be started in the
   same minute that its last feeder is finished.
 - A run is cleared once, by one patroller, and clearing it takes its usual skiing time.

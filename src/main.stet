@@ -1,4 +1,4 @@
-// sweep FILE...
+// sweep [--effort N] FILE...
 //
 // Reads the files that describe a mountain and its patrol, and prints a plan for the closing sweep.
 import cli
@@ -6,6 +6,7 @@ import io
 import ./input
 import ./planner
 import ./report
+import ./search
 import ./travel { Travel }
 
 // Plans ski patrollers' closing routes. The files are read as one, and have lines like these:
@@ -17,7 +18,10 @@ import ./travel { Travel }
 //     closed run Upper Ridge
 //
 // Exits with 0 if every open run is cleared, 1 if the plan is incomplete, and 2 for bad input.
-data Options { files: Files }
+data Options {
+  files: Files,
+  effort: search.Effort = 1,  // search N times as long
+}
 
 type Files = List<cli.File> where it.size > 0
 
@@ -43,7 +47,7 @@ fn main() -> u8 {
   for warning in input.warnings(mountain) { io.print_error("sweep: warning: {warning}") }
 
   travel = Travel(mountain)
-  plan = planner.plan_sweep(mountain, travel)
+  plan = planner.plan_sweep(mountain, travel, options.effort)
   io.write_stdout(report.render(plan, travel)) catch e {
     return io.report(exit_output_lost, "sweep: the plan wasn't printed in full: {e}")
   }

@@ -55,6 +55,13 @@ test "a start that's probably on the wrong day gets a warning" with scenarios {
   with_tool(() => { expect run_command("hill night").stderr == stderr })
 }
 
+test "--effort takes a number from 1 up" with scenarios {
+  with_tool(() => {
+    expect run_command("--effort 3 hill on-time") == run_command("hill on-time")
+    expect run_command("--effort 0 hill on-time").exit_code == 2
+  })
+}
+
 fn refusal(stderr: Str) -> CommandResult { CommandResult { exit_code: 2, stderr } }
 
 test "bad input exits with 2, and prints no plan" with scenarios {

@@ -5,10 +5,10 @@ import ./schedule { Job }
 import ./search
 import ./travel { Travel }
 
-pub fn plan_sweep(mountain: Mountain, travel: Travel) -> Plan {
+pub fn plan_sweep(mountain: Mountain, travel: Travel, effort: search.Effort = 1) -> Plan {
   claim result.mountain == mountain
 
-  jobs = search.best_jobs(mountain, travel)
+  jobs = search.best_jobs(mountain, travel, effort)
   var routes = List<Route>()
   for id: PatrollerId, _ in mountain.patrollers {
     routes.push(route_of(mountain, travel, jobs, id))

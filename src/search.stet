@@ -27,21 +27,26 @@ const max_jobs_timed = 50_000_000
 // Sorting is slow beside a step, and the order drifts slowly.
 const steps_between_sorts = 16
 
+// How many times the usual number of steps to take.
+pub type Effort = Int where 1 <= it <= 1000
+
 type Candidate { jobs: List<Job>, score: Score }
 
 // Returns the best list of jobs that it finds, with their patrollers and times set.
-pub fn best_jobs(mountain: Mountain, travel: Travel) -> List<Job> {
+pub fn best_jobs(mountain: Mountain, travel: Travel, effort: Effort) -> List<Job> {
   var best = candidate(mountain, travel, schedule.first_jobs(mountain, travel))
   if best.score.missed == mountain.runs.size { return best.jobs }
 
+  count = best.jobs.size
+  steps = effort * min(steps_per_pair_of_jobs * count * count, max_jobs_timed / count)
   var seeds = random.new(0)
-  improve(mountain, travel, edit best, polishing_heats, edit seeds)
+  improve(mountain, travel, edit best, polishing_heats, steps, edit seeds)
   for _ in 0..max_escaping_rounds {
     if best.jobs.all(job => job.patroller is not none) { break }
-    improve(mountain, travel, edit best, escaping_heats, edit seeds)
+    improve(mountain, travel, edit best, escaping_heats, steps, edit seeds)
   }
 
-  improve(mountain, travel, edit best, polishing_heats, edit seeds)
+  improve(mountain, travel, edit best, polishing_heats, steps, edit seeds)
   best.jobs
 }
 
@@ -51,10 +56,9 @@ fn improve(
   travel: Travel,
   edit best: Candidate,
   heats: [F64],
+  steps: Int,
   edit seeds: Rng,
 ) {
-  count = best.jobs.size
-  steps = min(steps_per_pair_of_jobs * count * count, max_jobs_timed / count)
   seed = seeds.next()
   var results = List.filled(heats.size, best)
   results.parallel_each((index, edit result) => {
