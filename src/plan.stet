@@ -113,10 +113,7 @@ pub proof fn nobody_is_left_above(plan: Plan, descent: [Size], time: Int) {
   require is_cleared_by(plan.routes, descent[descent.size - 1], time)
   claim is_cleared_by(plan.routes, descent[0], time)
 
-  if descent.size > 1 {
-    nobody_is_left_above(plan, descent[1..], time)
-    prove waits_for(plan.routes, plan.mountain.runs[descent[1]].top, descent[0])
-  }
+  if descent.size > 1 { nobody_is_left_above(plan, descent[1..], time) }
 }
 
 // Returns none if the routes break a rule.
