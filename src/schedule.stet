@@ -33,6 +33,8 @@ pub fn first_jobs(mountain: Mountain, travel: Travel) -> List<Job> {
   in_loop = mountain.loop_runs().map(id => mountain.runs[id])
   out_of_reach =
     mountain.runs.filter(run => not travel.anyone_can_reach(mountain.patrollers, run.top))
+
+  // allow(slow-guard): this runs once for each plan.
   is_blocked = slopes.reached((in_loop + out_of_reach).map(run => Int(run.bottom)))
   runs_from = mountain.runs_from()
 

@@ -35,7 +35,7 @@ type Candidate { jobs: List<Job>, score: Score }
 // Returns the best list of jobs that it finds, with their patrollers and times set.
 pub fn best_jobs(mountain: Mountain, travel: Travel, effort: Effort) -> List<Job> {
   var best = candidate(mountain, travel, schedule.first_jobs(mountain, travel))
-  if best.score.missed == mountain.runs.size { return best.jobs }
+  if best.jobs.is_empty() { return best.jobs }
 
   count = best.jobs.size
   steps = effort * min(steps_per_pair_of_jobs * count * count, max_jobs_timed / count)
@@ -104,8 +104,7 @@ fn cost(mountain: Mountain, score: Score, run_minutes: F64) -> F64 {
   miss_cost * run_minutes * F64(score.missed) + F64(score.finish) + typical_work
 }
 
-// This changes no times, but makes neighbors in the list neighbors in time, which the moves rely
-// on.
+// Makes neighbors in the list neighbors in time, so that a nearby change is a plausible one.
 fn put_in_time_order(edit jobs: List<Job>) {
   jobs.sort_by_int(job => if job.patroller is none { Int.max_value() } else { job.start })
 }
@@ -140,8 +139,7 @@ fn trade(edit jobs: [Job], a: PatrollerId?, b: PatrollerId?) {
   }
 }
 
-// Moves a job past the others as far as `to`. The runs that have to stay before or after it go
-// along.
+// Moves a job past the others as far as `to`. Runs that must stay before or after it go along.
 fn move_job(mountain: Mountain, edit jobs: List<Job>, from: Size, to: Size) {
   is_later = from < to
   var is_linked = List.filled(mountain.junctions.size, false)
