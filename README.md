@@ -1,3 +1,82 @@
 # Closing Sweep Planner
 
-Plans ski patrollers' closing routes, so that every open run is cleared in a safe order.
+Plans ski patrollers' closing routes, so that every open run is cleared in a safe order, using lifts
+only while they're still running.
+
+    stet build
+    tmp/main examples/mountain.txt examples/today.txt
+
+prints a timed route for each person:
+
+    COMPLETE: 7 open runs, all cleared by 16:27.
+
+    Ana: clears 3 runs, 18 min on the move, ends at Village
+      16:00-16:04  CLEAR  Skyline      Summit -> Saddle
+      16:04-16:10  CLEAR  Larch Glade  Saddle -> Midway
+      16:10-16:19  wait                at Midway
+      16:19-16:27  CLEAR  Meadow       Midway -> Village  after Headwall (Chloe)
+
+    Ben: clears 2 runs, 17 min on the move, ends at Village
+      16:00-16:08  CLEAR  North Bowl  Summit -> Bowl Floor
+      16:08-16:17  CLEAR  Bowl Road   Bowl Floor -> Village
+
+    Chloe: clears 2 runs, 20 min on the move, ends at Village
+      16:05-16:12  ride   Summit Chair  Midway -> Summit   stops 16:30
+      16:12-16:19  CLEAR  Headwall      Summit -> Midway
+      16:19-16:25  CLEAR  Main Street   Midway -> Village  after Larch Glade (Ana)
+
+Only `CLEAR` counts as clearing a run. A `ski` leg is just travel. `after` names the runs above that
+other people clear, which are what to wait for if the times slip. If any run can't be covered, the
+first line says `INCOMPLETE`, and each missed run is named with its reason.
+
+The exit code is 0 for a complete plan, 1 for an incomplete one, 2 for bad input, and 3 if the plan
+couldn't be printed.
+
+## The files
+Give any number of text files, which are read as one. Their lines can be in any order:
+
+    # A line that begins with # is a comment.
+    junction Summit
+    junction Midway
+    run Headwall: Summit -> Midway, 7 min
+    lift Summit Chair: Midway -> Summit, 7 min, stops 16:30
+    patroller Ana: Summit, starts 16:00
+    closed run Headwall
+    closed lift Summit Chair
+
+- Every junction has to be declared, so that a typo can't hide that one run feeds another.
+- A run goes from its top to its bottom. If another run joins or leaves it partway, put a junction
+  there, and write its parts as runs with their own names.
+- A lift goes one way, and a ride has to end by the time it stops.
+- Durations are whole minutes, from 1 to 1440. Times are 24-hour HH:MM, and go on past midnight as
+  24:10.
+- Case doesn't matter in names. They can't contain `:`, and a junction's can't contain `,` or `->`.
+
+## How it chooses
+It prefers the plan that misses the fewest runs, then the one that finishes first, and then the one
+with the least and most even work (the smallest sum of squares of each person's minutes on the move).
+
+The search is simulated annealing, so it can overlook the best plan, or even a complete one when the
+lifts leave little slack. If a run is missed because "no way was found", `--effort 10` searches ten
+times as long. On four cores, 30 runs take under a second, 350 about 7 seconds and 1,000 about 12,
+or some three times that when runs are being missed. It's meant for up to about 1,000 runs. On a
+tight mountain of 5,000 it missed over half, though a complete plan existed.
+
+## What's proved, and what's tested
+The search isn't proved. **Its routes are checked on every run** before anything is printed, and the
+program stops if they fail. That check (src/plan.stet) is **proved** to accept exactly the routes in
+which:
+- nobody is on a lift after it has stopped;
+- nobody starts to clear a run until each open run that feeds it has been cleared to its bottom, and
+  skiing a run for travel doesn't count;
+- each route begins where its patroller does and no earlier, and each leg follows on from the last,
+  along an open run or lift, taking its full time.
+
+It's also proved of every plan that a cleared run has no uncleared run anywhere above it, that its
+list of missed runs has exactly the open runs that nobody clears, and that its headline begins with
+`COMPLETE` only if there are none.
+
+**Only tested:** reading the files (including leaving out what's closed), the rest of the printed
+text, the exit codes, that travel takes the quickest way, and how good the plans are. On 300 small
+mountains the search matches one that tries everything. A script checks the printed plans of resorts
+of up to 1,000 runs against the rules.
