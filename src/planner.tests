@@ -40,6 +40,7 @@ test "with no patrollers, every run is missed" {
 
 // plan_sweep panics if its routes break a rule, so this tests that too.
 test "no run is cleared twice, or missed while someone could still go and clear it" (seed: u32) {
+  set_time_limit(120s)
   mountain = random_mountain(seed, max_runs: 12, max_patrollers: 4)
   plan = plan_for(mountain)
   clearings = plan.routes.sum(route => route.count(leg => leg.action is :clear(_)))

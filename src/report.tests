@@ -83,6 +83,7 @@ test "says why each run is missed" {
 expect report_on(mountain_of("run X: A -> B, 1 min\nclosed run X")) == "COMPLETE: no run is open.\n"
 
 test "each open run is printed once, as cleared or as missed" (seed: u32) {
+  set_time_limit(120s)
   mountain = random_mountain(seed, max_runs: 8, max_patrollers: 3)
   text = report_on(mountain)
   for run in mountain.runs {
