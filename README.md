@@ -69,6 +69,7 @@ which:
 - nobody is on a lift after it has stopped;
 - nobody starts to clear a run until each open run that feeds it has been cleared to its bottom, and
   skiing a run for travel doesn't count;
+- no run is cleared twice;
 - each route begins where its patroller does and no earlier, and each leg follows on from the last,
   along an open run or lift, taking its full time.
 

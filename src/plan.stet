@@ -17,6 +17,7 @@ pub type Plan {
   claim can_be_followed(@mountain, @routes)
   claim lifts_are_running(@mountain, @routes)
   claim feeders_come_first(@mountain, @routes)
+  claim none_is_cleared_twice(@mountain, @routes)
   claim lists_missed_runs(@mountain, @routes, @missed)
 
 // The rules, as they're stated for the proofs.
@@ -90,6 +91,14 @@ spec fn feeders_come_first(mountain: Mountain, routes: [Route]) -> Bool {
   every feeder, run in mountain.runs { waits_for(routes, run.bottom, feeder) }
 }
 
+spec fn times_cleared(routes: [Route], run: Int) -> Int {
+  routes.sum(route => route.count(leg => clears(leg, run)))
+}
+
+spec fn none_is_cleared_twice(mountain: Mountain, routes: [Route]) -> Bool {
+  every run in 0..mountain.runs.size { times_cleared(routes, run) <= 1 }
+}
+
 spec fn lists_missed_runs(mountain: Mountain, routes: [Route], missed: [RunId]) -> Bool {
   (every id in missed {
     Int(id) < mountain.runs.size and not is_cleared(routes, Int(id))
@@ -121,7 +130,8 @@ pub fn Plan.checked(mountain: Mountain, routes: [Route]) -> Plan? {
   claim (result is not none)
     == (can_be_followed(mountain, routes)
       and lifts_are_running(mountain, routes)
-      and feeders_come_first(mountain, routes))
+      and feeders_come_first(mountain, routes)
+      and none_is_cleared_twice(mountain, routes))
   claim if result is some(plan) { plan.mountain == mountain and plan.routes == routes }
 
   if routes.size != mountain.patrollers.size { return none }
@@ -129,7 +139,7 @@ pub fn Plan.checked(mountain: Mountain, routes: [Route]) -> Plan? {
     if not check_route(mountain, mountain.patrollers[i], route) { return none }
   }
 
-  if not check_order(mountain, routes) { return none }
+  if not check_order(mountain, routes) or not check_repeats(mountain, routes) { return none }
   Plan { mountain, routes, missed: find_missed(mountain, routes) }
 }
 
@@ -192,6 +202,17 @@ fn check_feeder(routes: [Route], junction: JunctionId, feeder: Int) -> Bool {
       or leg.from != junction
       or (cleared is some(time) and time <= leg.start)
   }))
+}
+
+fn check_repeats(mountain: Mountain, routes: [Route]) -> Bool {
+  claim result == none_is_cleared_twice(mountain, routes)
+
+  for run in 0..mountain.runs.size {
+    times = routes.sum(route => route.count(leg => leg.action is :clear(id) and Int(id) == run))
+    if times > 1 { return false }
+  }
+
+  true
 }
 
 // Returns when the run has first been cleared to its bottom, if it ever is.

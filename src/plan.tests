@@ -42,6 +42,13 @@ test "skiing a run doesn't clear it" {
   expect verdict([clear_left, clear_lower(7)], [ski_right]) is none
 }
 
+test "a run is cleared only once, though it can be skied again" {
+  lap = [clear_left, leg_of(:ride(LiftId(0)), 1, 0, 5, 10)]
+  expect verdict([clear_left], [clear_left]) is none
+  expect verdict(lap + [leg_of(:clear(left), 0, 1, 10, 14)], []) is none
+  expect verdict(lap + [leg_of(:ski(left), 0, 1, 10, 14)], []) == [right, lower]
+}
+
 test "a ride can end just as its lift stops, but no later" {
   lap = [clear_left, leg_of(:ride(LiftId(0)), 1, 0, 5, 10)]
   expect verdict(lap, [], lift_stops: "00:10") == [right, lower]
