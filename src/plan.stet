@@ -106,6 +106,7 @@ spec fn lists_missed_runs(mountain: Mountain, routes: [Route], missed: [RunId]) 
     and every run in 0..mountain.runs.size {
       is_cleared(routes, run) or any id in missed { Int(id) == run }
     }
+    and every i in 1..missed.size { Int(missed[i - 1]) < Int(missed[i]) }  // So none is repeated.
 }
 
 // A way down that a skier could take: each run begins where the one before it ends.
@@ -115,14 +116,23 @@ spec fn is_descent(mountain: Mountain, descent: [Size]) -> Bool {
   }
 }
 
-// The harm that the order is there to prevent: by the time that a run is called clear, there's no
+// The harm that the order is there to prevent: when someone starts to clear a run, there's no
 // uncleared run, however far above it, from which a stray skier could still come down.
-pub proof fn nobody_is_left_above(plan: Plan, descent: [Size], time: Int) {
+pub proof fn nobody_is_left_above(plan: Plan, descent: [Size], who: Size, step: Size) {
+  require descent.size > 1, is_descent(plan.mountain, descent)
+  require who < plan.routes.size, step < plan.routes[who].size
+  require clears(plan.routes[who][step], descent[descent.size - 1])
+  claim is_cleared_by(plan.routes, descent[0], plan.routes[who][step].start)
+
+  cleared_from_the_top(plan, descent[..descent.size - 1], plan.routes[who][step].start)
+}
+
+proof fn cleared_from_the_top(plan: Plan, descent: [Size], time: Int) {
   require descent.size > 0, is_descent(plan.mountain, descent)
   require is_cleared_by(plan.routes, descent[descent.size - 1], time)
   claim is_cleared_by(plan.routes, descent[0], time)
 
-  if descent.size > 1 { nobody_is_left_above(plan, descent[1..], time) }
+  if descent.size > 1 { cleared_from_the_top(plan, descent[1..], time) }
 }
 
 // Returns none if the routes break a rule.
