@@ -37,6 +37,21 @@ fn read_sources(files: [cli.File]) -> List<input.Source> {
 }
 
 fn main() -> u8 {
+  // A mountain that has been read is always planned, with nothing left out.
+  claim after input.read(_) returned whole { planner.plan_sweep(whole, _, _) called }
+
+  // Unless output is lost, the exit code and what's printed both tell the truth about that plan.
+  claim every planner.plan_sweep(_, _, _) returned made {
+    if io.write_stdout failed _ {
+      result == 3
+    } else {
+      result == (if made.is_complete() { 0 } else { 1 })
+        and io.printed() is some(text)
+        and report.gives_verdict(text, made)
+        and report.names_missed_runs(text, made)
+    }
+  }
+
   options = cli.read<Options>("sweep") catch e { return cli.report(e) }
   sources = read_sources(options.files) catch e { return io.report(exit_bad_input, "sweep: {e}") }
   mountain = input.read(sources) catch e {

@@ -5,7 +5,21 @@ import ./mountain { JunctionId, Mountain, Patroller, RunId }
 import ./plan { Leg, Plan }
 import ./travel { Travel }
 
+pub spec fn gives_verdict(text: [u8], plan: Plan) -> Bool {
+  text.starts_with(if plan.is_complete() { "COMPLETE" } else { "INCOMPLETE" })
+}
+
+pub spec fn names_missed_runs(text: [u8], plan: Plan) -> Bool {
+  every id in plan.missed { has_line_for(text, plan.mountain.runs[id].name) }
+}
+
+spec fn has_line_for(text: [u8], name: [u8]) -> Bool {
+  text.contains("\n  ".bytes + name + ": ".bytes)
+}
+
 pub fn render(plan: Plan, travel: Travel) -> Text {
+  claim gives_verdict(result, plan) and names_missed_runs(result, plan)
+
   var text = headline(plan) + "\n"
   if not plan.is_complete() { text += missed_section(plan, travel) }
 
@@ -18,7 +32,7 @@ pub fn render(plan: Plan, travel: Travel) -> Text {
 }
 
 fn headline(plan: Plan) -> Text {
-  claim result.starts_with(if plan.is_complete() { "COMPLETE" } else { "INCOMPLETE" })
+  claim gives_verdict(result, plan)
 
   open = plan.mountain.runs.size.with_noun("open run", "open runs")
   if not plan.is_complete() {
@@ -31,18 +45,24 @@ fn headline(plan: Plan) -> Text {
 }
 
 fn missed_section(plan: Plan, travel: Travel) -> Text {
+  claim names_missed_runs(result, plan)
+
   in_loop = Set.of(plan.mountain.loop_runs())
-  rows = plan.missed.map(id => {
+  var text = "\nRuns missed"
+  for at, id in plan.missed {
+    invariant every done in plan.missed[..at] { has_line_for(text, plan.mountain.runs[done].name) }
+
+    run = plan.mountain.runs[id]
     reason = if in_loop.has(id) {
       "it's in a loop of runs that feed each other, so none can go first"
     } else {
-      why_missed(plan, travel, plan.mountain.runs[id].top)
+      why_missed(plan, travel, run.top)
     }
 
-    "  {plan.mountain.runs[id].name}: {reason}\n"
-  })
+    text += "\n  {run.name}: {reason}"
+  }
 
-  "\nRuns missed\n" + rows.join("")
+  text + "\n"
 }
 
 // Why a run that begins at `top`, and isn't in a loop, was missed.

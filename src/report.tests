@@ -80,6 +80,14 @@ test "says why each run is missed" {
       """
 }
 
+test "names every missed run, however many there are" {
+  names = List.filled_by(500, index => "R{index}")
+  text = report_on(mountain_of(names.map(name => "run {name}: A -> B, 1 min").join("\n")))
+  rows = names.map(name => "  {name}: nobody can get to A by open runs and running lifts\n")
+  expect text
+    == "INCOMPLETE: 500 of 500 open runs will NOT be cleared.\n\nRuns missed\n" + rows.join("")
+}
+
 expect report_on(mountain_of("run X: A -> B, 1 min\nclosed run X")) == "COMPLETE: no run is open.\n"
 
 test "each open run is printed once, as cleared or as missed" (seed: u32) {
