@@ -1,7 +1,7 @@
 // Writes a plan out for the patrol leader.
 import unicode
 import ./clock { Time }
-import ./mountain { JunctionId, Mountain, Patroller, RunId }
+import ./mountain { JunctionId }
 import ./plan { Leg, Plan }
 import ./travel { Travel }
 
@@ -23,11 +23,7 @@ pub fn render(plan: Plan, travel: Travel) -> Text {
   var text = headline(plan) + "\n"
   if not plan.is_complete() { text += missed_section(plan, travel) }
 
-  clearings = clearings_into(plan)
-  for index, route in plan.routes {
-    text += "\n" + route_section(plan.mountain, clearings, plan.mountain.patrollers[index], route)
-  }
-
+  for who in 0..plan.routes.size { text += "\n" + route_section(plan, who) }
   text
 }
 
@@ -80,58 +76,69 @@ fn why_missed(plan: Plan, travel: Travel, top: JunctionId) -> Text {
   "no way was found to get anyone to {place} without missing another run"
 }
 
-// Who clears a run, for those below who have to wait for them.
-type Clearing { run: RunId, by: Text }
-
-// The clearings that end at each junction.
-fn clearings_into(plan: Plan) -> List<List<Clearing>> {
-  var clearings = List.filled(plan.mountain.junctions.size, List<Clearing>())
-  for index, route in plan.routes {
-    by = plan.mountain.patrollers[index].name
-    for leg in route {
-      if leg.action is :clear(run) { clearings[Int(leg.to)].push(Clearing { run, by }) }
-    }
-  }
-
-  clearings
-}
-
-fn route_section(
-  mountain: Mountain,
-  clearings: [List<Clearing>],
-  patroller: Patroller,
-  route: [Leg],
-) -> Text {
+fn route_section(plan: Plan, who: Size) -> Text {
+  mountain = plan.mountain
+  patroller = mountain.patrollers[who]
+  route = plan.routes[who]
   last = route.last()
     else return "{patroller.name}: at {mountain.junctions[patroller.junction]}, with no run to clear\n"
-
-  var rows = List<List<Text>>(), free_at = patroller.starts
-  for leg in route {
-    if leg.start > free_at {
-      rows.push([span(free_at, leg.start), "wait", "", "at {mountain.junctions[leg.from]}"])
-    }
-
-    others = clearings[Int(leg.from)].filter(clearing => clearing.by != patroller.name)
-    rows.push(leg_row(mountain, leg, others))
-    free_at = leg.end
-  }
 
   cleared = route.count(leg => leg.action is :clear(_)).with_noun("run", "runs")
   moving = route.sum(leg => leg.end - leg.start)
   heading = "{patroller.name}: clears {cleared}, {moving} min on the move"
-  "{heading}, ends at {mountain.junctions[last.to]}\n" + unicode.format_table(rows, [])
+  "{heading}, ends at {mountain.junctions[last.to]}\n"
+    + unicode.format_table(route_rows(plan, who), [])
 }
 
-// `others` are the runs into the leg's start that other patrollers clear. They're named because
-// real times slip, and it's those runs that have to be waited for, whatever the clock says.
-fn leg_row(mountain: Mountain, leg: Leg, others: [Clearing]) -> List<Text> {
+fn route_rows(plan: Plan, who: Size) -> List<List<Text>> {
+  claim every leg in plan.routes[who] {
+    any row in result { shows_leg(row, plan, who, leg) }
+  }
+
+  var rows = List<List<Text>>(), free_at = plan.mountain.patrollers[who].starts
+  for leg in plan.routes[who] {
+    if leg.start > free_at {
+      rows.push([span(free_at, leg.start), "wait", "", "at {plan.mountain.junctions[leg.from]}"])
+    }
+
+    rows.push(leg_row(plan, who, leg))
+    free_at = leg.end
+  }
+
+  rows
+}
+
+// The row says CLEAR only if the leg clears its run, and then it says who to wait for.
+spec fn shows_leg(row: [Text], plan: Plan, who: Int, leg: Leg) -> Bool {
+  if row.size < 4 { return false }
+  :clear(id) = leg.action else return row[1] != "CLEAR"
+  row[1] == "CLEAR"
+    and row[2] == plan.mountain.runs[id].name
+    and names_feeders(row[row.size - 1], plan, who, leg.from)
+}
+
+// The text has each run into the junction that someone other than `who` clears, and their name.
+spec fn names_feeders(text: [u8], plan: Plan, who: Int, junction: JunctionId) -> Bool {
+  every other, route in plan.routes {
+    every leg in route {
+      if other != who and leg.to == junction and leg.action is :clear(id) {
+        text.contains("{plan.mountain.runs[id].name} ({plan.mountain.patrollers[other].name})")
+      }
+    }
+  }
+}
+
+fn leg_row(plan: Plan, who: Size, leg: Leg) -> List<Text> {
+  claim shows_leg(result, plan, who, leg)
+
+  mountain = plan.mountain
   when = span(leg.start, leg.end)
   ends = "{mountain.junctions[leg.from]} -> {mountain.junctions[leg.to]}"
   match leg.action {
-    :clear(id) if others.is_empty() => [when, "CLEAR", mountain.runs[id].name, ends]
     :clear(id) => {
-      feeders = others.map(other => "{mountain.runs[other.run].name} ({other.by})")
-      [when, "CLEAR", mountain.runs[id].name, ends, "after {feeders.join(", ")}"]
+      note = after_note(plan, who, leg.from)
+      if note.is_empty() { return [when, "CLEAR", mountain.runs[id].name, ends] }
+      [when, "CLEAR", mountain.runs[id].name, ends, note]
     }
     :ski(id) => [when, "ski", mountain.runs[id].name, ends, "travel only"]
     :ride(id) => {
@@ -139,6 +146,24 @@ fn leg_row(mountain: Mountain, leg: Leg, others: [Clearing]) -> List<Text> {
       [when, "ride", lift.name, ends, "stops {clock.show(lift.stops)}"]
     }
   }
+}
+
+// Names the runs into the junction that other patrollers clear, or is empty if there are none. Real
+// times slip, and it's those runs that have to be waited for, whatever the clock says.
+fn after_note(plan: Plan, who: Size, junction: JunctionId) -> Text {
+  claim names_feeders(result, plan, who, junction)
+
+  var note = ""
+  for other, route in plan.routes {
+    for leg in route {
+      if other != who and leg.to == junction and leg.action is :clear(id) {
+        note += if note.is_empty() { "after " } else { ", " }
+        note += "{plan.mountain.runs[id].name} ({plan.mountain.patrollers[other].name})"
+      }
+    }
+  }
+
+  note
 }
 
 fn span(start: Time, end: Time) -> Text { "  {clock.show(start)}-{clock.show(end)}" }

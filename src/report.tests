@@ -1,4 +1,5 @@
 import ./helpers { mountain_of, random_mountain }
+import ./mountain { Mountain, RunId }
 import ./planner
 
 fn report_on(mountain: Mountain) -> Text {
@@ -44,6 +45,35 @@ test "shows each kind of leg, who is waited for, and who has nothing to do" {
     Cy: at D, with no run to clear
 
     """
+}
+
+test "`after` has every feeder that someone else clears, and no other run" {
+  mountain = mountain_of("""
+    run Own: A -> C, 1 min
+    run First: B -> C, 1 min
+    run Second: B -> C, 1 min
+    run Third: A -> C, 1 min
+    run Home: C -> D, 1 min
+    run Aside: B -> D, 1 min
+    lift Tow: C -> B, 1 min, stops 16:30
+    patroller Ana: A, starts 16:00
+    patroller Ben: B, starts 16:00
+    patroller Cy: A, starts 16:00
+    patroller Di: B, starts 16:00
+    patroller Ed: A, starts 16:00
+    """)
+  travel = Travel(mountain)
+  tow = travel.legs(JunctionId(2), JunctionId(1), 961) else panic("the tow is running")
+  routes: List<List<Leg>> = [
+    [clearing(mountain, 0, 960), clearing(mountain, 4, 963)],
+    [clearing(mountain, 1, 960), tow[0], clearing(mountain, 2, 962)],
+    [clearing(mountain, 3, 960)],
+    [clearing(mountain, 5, 960)],
+    [Leg { ..clearing(mountain, 0, 960), action: :ski(RunId(0)) }],
+  ]
+  plan = Plan.checked(mountain, routes) else panic("these routes keep the rules")
+  expect render(plan, travel).lines().filter(line => line.contains("after"))
+    == ["  16:03-16:04  CLEAR  Home  C -> D  after First (Ben), Second (Ben), Third (Cy)"]
 }
 
 fn clearing(mountain: Mountain, index: Size, start: Time) -> Leg {
