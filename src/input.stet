@@ -56,11 +56,22 @@ pub fn read(sources: [Source]) -> Mountain {
 // Names each lift that seems to run for more than twelve hours after someone starts. If 00:10 was
 // written for 24:10, then a lift that stopped at 23:30 would be taken to be running all night.
 pub fn warnings(mountain: Mountain) -> List<Text> {
+  claim result.size == mountain.lifts.count(lift => outlasts_a_start(lift, mountain.patrollers))
+  claim every lift in mountain.lifts {
+    if outlasts_a_start(lift, mountain.patrollers) {
+      any warning in result { warning.starts_with(lift.name) }
+    }
+  }
+
   first = mountain.patrollers.min_by(patroller => patroller.starts) else return []
   mountain.lifts.filter(lift => lift.stops - first.starts > 12 * 60).map(lift => {
     "{lift.name} stops at {clock.show(lift.stops)}, over 12 hours after {first.name} starts at "
       + "{clock.show(first.starts)}. Write 4 pm as 16:00, and ten past midnight as 24:10."
   })
+}
+
+spec fn outlasts_a_start(lift: Lift, patrollers: [Patroller]) -> Bool {
+  any patroller in patrollers { lift.stops > patroller.starts + 12 * 60 }
 }
 
 // Lines are read in stages, so that a name is known before any line that refers to it.
