@@ -85,7 +85,7 @@ table stage_of(keyword: Str) -> Stage {
 
 fn lines_of(source: Source) -> List<Line> {
   var lines = List<Line>()
-  for index, raw in source.text.trim_prefix("\u{feff}").lines() {
+  for index, raw in with_line_feeds(source.text).trim_prefix("\u{feff}").lines() {
     text = single_spaced(raw)
     if text.is_empty() or text.starts_with("#") { continue }
     (keyword, rest) = first_word(text)
@@ -93,6 +93,16 @@ fn lines_of(source: Source) -> List<Line> {
   }
 
   lines
+}
+
+// If an editor's line ending went unnoticed, a comment would hide all the runs and closures after
+// it.
+fn with_line_feeds(take text: Text) -> Text {
+  for ending in ["\r\n", "\r", "\u{85}", "\u{2028}", "\u{2029}"] {
+    text = text.replace(ending, "\n")
+  }
+
+  text
 }
 
 fn single_spaced(text: Str) -> Text { unicode.trim(text).words().list().join(" ") }

@@ -34,6 +34,14 @@ test "case, spacing, line endings and the order of files don't matter" {
     == read_one(every_kind)
 }
 
+test "a comment ends with its line, whichever line ending is used" {
+  ending = each("\n", "\r\n", "\r", "\u{85}", "\u{2028}", "\u{2029}")
+  extra = ["# Open today", "run Gully: Top -> Base, 3 min", "closed lift Chair"].join(ending)
+  open = read([Source { name: "a", text: every_kind }, Source { name: "b", text: extra }])
+  expect open.runs.map(run => run.name) == ["Face #2", "Gully"] and open.lifts.is_empty()
+  expect mistakes_in("# One{ending}junction") == [`a:2: expected "junction NAME"`]
+}
+
 test "a line that has the wrong layout is refused" {
   expect mistakes_in("piste A")
     == ["a:1: a line must begin with junction, run, lift, patroller or closed"]
