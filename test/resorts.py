@@ -5,20 +5,11 @@ Each resort is built around a sweep of its own, and each lift stops just as that
 it ends. So there's little slack, but a complete plan is known to exist.
 """
 import heapq
-import os
 import random
-import re
-import subprocess
+
+from checker import Day, Link, Patroller, plan_and_check
 
 START = 16 * 60
-
-
-def show(time):
-    return "%02d:%02d" % divmod(time, 60)
-
-
-def parse(text):
-    return int(text[:-3]) * 60 + int(text[-2:])
 
 
 def make_map(rng, junction_count, run_count):
@@ -70,58 +61,25 @@ def stopping_times(runs, lifts, starts):
     return stops
 
 
-def check_plan(text, runs, lifts, stops, starts):
-    headline, *sections = text.split("\n\n")
-    assert headline.startswith("COMPLETE"), headline
-    assert len(sections) == len(starts)
-    cleared = {}
-    for index, section in enumerate(sections):
-        heading, *rows = section.splitlines()
-        assert heading.startswith(f"P{index}: "), heading
-        junction, now = starts[index], START
-        for row in rows:
-            span, verb, name = row.split()[:3]
-            start, end = map(parse, span.split("-"))
-            assert start == now < end, row
-            now = end
-            if verb == "wait":
-                continue
-            source, target, minutes = (lifts if verb == "ride" else runs)[name]
-            assert (source, minutes) == (junction, end - start), row
-            assert re.search(rf"J{source} -> J{target}\b", row), row
-            junction = target
-            if verb == "ride":
-                assert end <= stops[name], row
-            if verb == "CLEAR":
-                assert name not in cleared, row
-                cleared[name] = (start, end)
-    assert cleared.keys() == runs.keys()
-    for above, (_, bottom, _) in runs.items():
-        for below, (top, _, _) in runs.items():
-            assert top != bottom or cleared[above][1] <= cleared[below][0], (above, below)
-    assert headline.endswith(f"by {show(max(end for _, end in cleared.values()))}."), headline
-
-
-def try_resort(seed, junction_count, run_count, patroller_count):
+def make_day(seed, junction_count, run_count, patroller_count):
     rng = random.Random(seed)
     runs, lifts = make_map(rng, junction_count, run_count)
     starts = [rng.randrange(junction_count // 3) for _ in range(patroller_count)]
     stops = stopping_times(runs, lifts, starts)
-    lines = [f"junction J{junction}" for junction in range(junction_count)]
-    lines += [f"run {name}: J{a} -> J{b}, {minutes} min" for name, (a, b, minutes) in runs.items()]
-    lines += [
-        f"lift {name}: J{a} -> J{b}, {minutes} min, stops {show(stops[name])}"
-        for name, (a, b, minutes) in lifts.items()
-    ]
-    lines += [f"patroller P{i}: J{at}, starts {show(START)}" for i, at in enumerate(starts)]
-    with open("resort.txt", "w") as file:
-        file.write("\n".join(lines))
+    return Day(
+        {name: Link(*run) for name, run in runs.items()},
+        {name: Link(*lift, stops[name]) for name, lift in lifts.items()},
+        {f"P{i}": Patroller(junction, START) for i, junction in enumerate(starts)},
+    )
 
-    result = subprocess.run([os.environ["PROGRAM"], "resort.txt"], capture_output=True, text=True)
-    print(f"seed {seed}:", result.stdout.partition("\n")[0], result.stderr, flush=True)
-    assert result.returncode == 0
-    check_plan(result.stdout, runs, lifts, stops, starts)
-    return result.stdout
+
+def try_resort(seed, junction_count, run_count, patroller_count):
+    day = make_day(seed, junction_count, run_count, patroller_count)
+    junctions = [f"junction J{junction}" for junction in range(junction_count)]
+    outcome = plan_and_check(day, [junctions + list(day.lines())])
+    print(f"seed {seed}:", outcome.text.partition("\n")[0], flush=True)
+    assert not outcome.missed
+    return outcome
 
 
 for small_seed in range(4):

@@ -1,0 +1,200 @@
+"""Runs the built program, and checks every line that it prints against the rules in NOTES.md.
+
+It shares no code with the program, so it also covers reading the files and writing out the plan.
+"""
+import collections
+import heapq
+import math
+import os
+import re
+import subprocess
+
+# A run or a lift. A run never stops.
+Link = collections.namedtuple("Link", "source target minutes stops", defaults=[math.inf])
+Patroller = collections.namedtuple("Patroller", "junction starts")
+Row = collections.namedtuple("Row", "start end verb cells")
+Clearing = collections.namedtuple("Clearing", "by start end")
+Outcome = collections.namedtuple("Outcome", "text missed finish minutes_moving")
+
+
+def show(time):
+    return "%02d:%02d" % divmod(time, 60)
+
+
+def parse(text):
+    return int(text[:-3]) * 60 + int(text[-2:])
+
+
+def counted(count, noun):
+    return f"{count:,} {noun}" + ("" if count == 1 else "s")
+
+
+class Day:
+    """The open runs, the open lifts and the patrollers, each by name. Junction 7 is named J7."""
+
+    def __init__(self, runs, lifts, patrollers):
+        self.runs, self.lifts, self.patrollers = runs, lifts, patrollers
+        self.links_from = collections.defaultdict(list)
+        for link in [*runs.values(), *lifts.values()]:
+            self.links_from[link.source].append(link)
+
+    def lines(self):
+        for name, (top, bottom, minutes, _) in self.runs.items():
+            yield f"run {name}: J{top} -> J{bottom}, {minutes} min"
+        for name, (source, target, minutes, stops) in self.lifts.items():
+            yield f"lift {name}: J{source} -> J{target}, {minutes} min, stops {show(stops)}"
+        for name, (junction, starts) in self.patrollers.items():
+            yield f"patroller {name}: J{junction}, starts {show(starts)}"
+
+    def feeders(self, junction):
+        return [name for name, run in self.runs.items() if run.target == junction]
+
+    def arrivals(self, people):
+        """Returns the earliest that anyone can get to each junction, from (junction, time) pairs."""
+        reached, queue = {}, sorted((time, junction) for junction, time in people)
+        while queue:
+            time, junction = heapq.heappop(queue)
+            if junction not in reached:
+                reached[junction] = time
+                for link in self.links_from[junction]:
+                    if time + link.minutes <= link.stops:
+                        heapq.heappush(queue, (time + link.minutes, link.target))
+        return reached
+
+    def is_in_loop(self, name):
+        above, queue = set(), [name]
+        while queue:
+            new = set(self.feeders(self.runs[queue.pop()].source)) - above
+            above |= new
+            queue += new
+        return name in above
+
+
+def read_row(line):
+    span, verb, *cells = re.split("  +", line.strip())
+    return Row(*map(parse, span.split("-")), verb, cells)
+
+
+def find_clearings(routes):
+    cleared = {}
+    for who, rows in routes.items():
+        for row in rows:
+            if row.verb == "CLEAR":
+                assert row.cells[0] not in cleared, row
+                cleared[row.cells[0]] = Clearing(who, row.start, row.end)
+    return cleared
+
+
+def check_route(day, who, rows, cleared):
+    """Follows the route, and returns where and when it ends."""
+    junction, now = set_off = day.patrollers[who]
+    arrived = now
+    for index, row in enumerate(rows):
+        assert now == row.start < row.end, row
+        now = row.end
+        if row.verb == "wait":
+            assert row.cells == [f"at J{junction}"] and rows[index + 1].verb == "CLEAR", row
+            continue
+
+        name, ends, *notes = row.cells
+        link = (day.lifts if row.verb == "ride" else day.runs)[name]
+        assert (link.source, link.minutes) == (junction, row.end - row.start), row
+        assert ends == f"J{junction} -> J{link.target}", row
+        if row.verb == "ride":
+            assert row.end <= link.stops and notes == [f"stops {show(link.stops)}"], row
+        elif row.verb == "ski":
+            assert notes == ["travel only"], row
+        else:
+            assert row.verb == "CLEAR", row
+            assert arrived == day.arrivals([set_off])[junction], ("not the quickest way", row)
+            check_clearing(day, who, row, arrived, cleared)
+            set_off = link.target, now
+        junction, arrived = link.target, now
+    assert set_off == (junction, now), f"{who} goes on after the last run"
+    return set_off
+
+
+def check_clearing(day, who, row, arrived, cleared):
+    name, _, *notes = row.cells
+    feeders = day.feeders(day.runs[name].source)
+    assert all(feeder in cleared for feeder in feeders), row
+    assert row.start == max([arrived] + [cleared[feeder].end for feeder in feeders]), row
+    others = [f"{name} ({cleared[name].by})" for name in feeders if cleared[name].by != who]
+    if others:
+        [note] = notes
+        assert note.startswith("after ") and sorted(note[6:].split(", ")) == sorted(others), row
+    else:
+        assert not notes, row
+
+
+def minutes_moving(rows):
+    return sum(row.end - row.start for row in rows if row.verb != "wait")
+
+
+def heading_for(who, rows, junction):
+    if not rows:
+        return f"{who}: at J{junction}, with no run to clear"
+    runs = counted(sum(row.verb == "CLEAR" for row in rows), "run")
+    return f"{who}: clears {runs}, {minutes_moving(rows)} min on the move, ends at J{junction}"
+
+
+def check_missed(day, missed, lines, route_ends):
+    assert lines[0] == "Runs missed"
+    reasons = [line.split(": ") for line in lines[1:]]
+    assert sorted(name for name, _ in reasons) == sorted(f"  {name}" for name in missed), lines
+    in_reach, still_in_reach = day.arrivals(day.patrollers.values()), day.arrivals(route_ends)
+    for name, reason in reasons:
+        top = day.runs[name.strip()].source
+        above = [feeder for feeder in day.feeders(top) if feeder in missed]
+        if day.is_in_loop(name.strip()):
+            true = ["it's in a loop of runs that feed each other, so none can go first"]
+        elif above:
+            true = [f"it's fed by {feeder}, which is missed" for feeder in above]
+        elif top not in in_reach:
+            true = [f"nobody can get to J{top} by open runs and running lifts"]
+        else:
+            assert top not in still_in_reach, f"someone could still go and clear{name}"
+            true = [f"no way was found to get anyone to J{top} without missing another run"]
+        assert reason in true, (name, reason)
+
+
+def check_plan(day, text):
+    [headline], *sections = [section.splitlines() for section in text.split("\n\n")]
+    missed_lines = sections.pop(0) if headline.startswith("INCOMPLETE") else []
+    headings = {heading.partition(":")[0]: heading for heading, *_ in sections}
+    assert len(sections) == len(day.patrollers) and headings.keys() == day.patrollers.keys()
+    routes = {who: list(map(read_row, lines[1:])) for who, lines in zip(headings, sections)}
+    cleared = find_clearings(routes)
+    ends = {who: check_route(day, who, rows, cleared) for who, rows in routes.items()}
+    for who, rows in routes.items():
+        assert headings[who] == heading_for(who, rows, ends[who][0]), headings[who]
+
+    missed = day.runs.keys() - cleared.keys()
+    finish = max((clearing.end for clearing in cleared.values()), default=None)
+    open_runs = counted(len(day.runs), "open run")
+    if missed:
+        assert headline == f"INCOMPLETE: {len(missed)} of {open_runs} will NOT be cleared."
+        check_missed(day, missed, missed_lines, ends.values())
+    elif cleared:
+        assert headline == f"COMPLETE: {open_runs}, all cleared by {show(finish)}."
+    else:
+        assert headline == "COMPLETE: no run is open."
+    return Outcome(text, missed, finish, [minutes_moving(rows) for rows in routes.values()])
+
+
+def plan_and_check(day, files):
+    """Plans the day from these lists of lines. If the plan is wrong, it's printed with them."""
+    names = [f"{index}.txt" for index in range(len(files))]
+    for name, lines in zip(names, files):
+        with open(name, "w") as file:
+            file.write("\n".join(lines))
+
+    result = subprocess.run([os.environ["PROGRAM"], *names], capture_output=True, text=True)
+    try:
+        assert not result.stderr, result.stderr
+        outcome = check_plan(day, result.stdout)
+        assert result.returncode == (1 if outcome.missed else 0), result.returncode
+    except Exception:
+        print(*sum(files, []), "", result.stdout, sep="\n", flush=True)
+        raise
+    return outcome
