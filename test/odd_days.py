@@ -1,0 +1,67 @@
+#!/usr/bin/env python3
+"""Checks the printed plans of days that go badly.
+
+Runs and lifts are closed, people start at different times, lifts stop too soon, some runs form loops
+and some sweeps go past midnight. Each day's lines are shuffled, and split between two files.
+"""
+import collections
+import random
+
+from checker import Day, Link, Patroller, plan_and_check
+
+
+def make_day(rng, junction_count, run_count, patroller_count):
+    """Most runs lead to a later junction, and most lifts to an earlier one."""
+    start = rng.choice([0, 16 * 60, 23 * 60 + 50])
+    runs, lifts, patrollers = {}, {}, {}
+    for index in range(run_count):
+        top = rng.randrange(junction_count - 1)
+        bottom = rng.randrange(0 if rng.random() < 0.03 else top + 1, junction_count)
+        runs[f"N{index}"] = Link(top, bottom, rng.randint(1, 9))
+
+    # A lift has the name of a run, so closing the one mustn't close the other.
+    for index in range(rng.randint(0, 2 * junction_count)):
+        source = rng.randrange(1, junction_count)
+        target = rng.choice([0, rng.randrange(source), rng.randrange(junction_count)])
+        lifts[f"N{index}"] = Link(source, target, rng.randint(1, 9), start + rng.randrange(90))
+
+    for index in range(patroller_count):
+        junction = rng.choice([0, rng.randrange(junction_count)])
+        patrollers[f"P{index}"] = Patroller(junction, start + rng.choice([0, rng.randrange(30)]))
+    return Day(runs, lifts, patrollers)
+
+
+def close_some(rng, kind, links, lines):
+    """Adds the lines that close some links, and returns the others."""
+    closed = [name for name in links if rng.random() < 0.15]
+    lines += [f"closed {kind} {rng.choice([name, name.lower()])}" for name in closed]
+    return {name: link for name, link in links.items() if name not in closed}
+
+
+def try_day(seed, junction_count, run_count, patroller_count):
+    rng = random.Random(seed)
+    whole = make_day(rng, junction_count, run_count, patroller_count)
+    lines = [f"junction J{junction}" for junction in range(junction_count)] + list(whole.lines())
+    runs = close_some(rng, "run", whole.runs, lines)
+    lifts = close_some(rng, "lift", whole.lifts, lines)
+    rng.shuffle(lines)
+    split = rng.randint(0, len(lines))
+    return plan_and_check(Day(runs, lifts, whole.patrollers), [lines[:split], lines[split:]])
+
+
+sizes = random.Random(0)
+outcomes = [
+    try_day(seed, sizes.randint(2, 7), sizes.randint(1, 14), sizes.randint(0, 5))
+    for seed in range(400)
+]
+outcomes += [try_day(seed, 16, 60, 10) for seed in range(4)]
+
+# The days have to bring out each kind of line, or part of the check would never run.
+seen = collections.Counter()
+for outcome in outcomes:
+    seen["complete"] += not outcome.missed
+    seen["over ten missed"] += len(outcome.missed) > 10
+    for words in ["no run is open", "in a loop", "fed by", "nobody can", "no way was", "), ", "24:"]:
+        seen[words] += words in outcome.text
+print(dict(seen))
+assert min(seen.values()) > 0
