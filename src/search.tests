@@ -90,6 +90,25 @@ test "shares the work when that doesn't delay the finish" {
   expect plan.routes.map(route => route.size) == [1, 1, 1]
 }
 
+// On a small mountain the search finds the best plan however it's steered, so the tests above can't
+// see this. test/resorts.py checks what it does for larger ones.
+test "the search is steered away from a miss, a later finish and uneven work" (
+  finish: u16,
+  minutes: u8,
+) {
+  mountain = mountain_of(
+    "run X: A -> B, 5 min\npatroller Ana: A, starts 16:00\npatroller Ben: A, starts 16:00"
+  )
+  each_moves = Int(minutes) + 1
+  score = Score { missed: 0, finish, strain: 2 * each_moves.pow(2) }
+  worse = each(
+    Score { ..score, missed: 1 },
+    Score { ..score, finish: score.finish + 1 },
+    Score { ..score, strain: (each_moves - 1).pow(2) + (each_moves + 1).pow(2) },
+  )
+  expect cost(mountain, score, 5.0) < cost(mountain, worse, 5.0)
+}
+
 test "a moved job takes along the runs that depend on it, or that it depends on" {
   mountain = mountain_of(
     "run W: A -> B, 1 min\nrun X: E -> F, 1 min\nrun Y: B -> C, 1 min\nrun Z: E -> F, 1 min"
