@@ -54,6 +54,12 @@ test "a line that has the wrong layout is refused" {
     == [`a:1: expected "patroller NAME: JUNCTION, starts 16:00"`]
 }
 
+test "every duration from 1 to 1440 minutes is read as it's written" {
+  lines = List.filled_by(1440, index => "run R{index}: Top -> Top, {index + 1} min")
+  runs = read_one("junction Top\n" + lines.join("\n")).runs
+  expect runs.map(run => Int(run.minutes)) == List.filled_by(1440, index => index + 1)
+}
+
 test "a bad duration or time is refused" {
   field = each("0 min", "-1 min", "1441 min", "2.5 min", "5", "99999999999999999999 min")
   expect mistakes_in("run A: Top -> Base, {field}")
@@ -72,6 +78,16 @@ test "a bad or repeated name is refused, though a run and a lift can share one" 
   expect mistakes_in("run A: Top -> Base, 1 min\nlift A: Base -> Top, 1 min, stops 16:00") == []
 }
 
+test "no two runs, lifts or patrollers share a name" {
+  (kind, details) = each(
+    ("run", "Top -> Base, 1 min"),
+    ("lift", "Base -> Top, 1 min, stops 16:00"),
+    ("patroller", "Top, starts 16:00"),
+  )
+  expect mistakes_in("{kind} Élan: {details}\n{kind} élan: {details}")
+    == ["a:2: there's already a {kind} named \"élan\", at a:1"]
+}
+
 test "every mistake is reported, in the order of the lines" {
   expect mistakes_in("run A: Top -> Bsae, 5 min\njunction")
     == [`a:1: there's no junction named "Bsae"`, `a:2: expected "junction NAME"`]
@@ -83,6 +99,18 @@ test "a closed run or lift is left out, and nothing else is" {
   open = read_one("{closures}\n{every_kind}\n{others}")
   expect open.runs.map(run => run.name) == ["Gully"]
   expect open.lifts.map(lift => lift.name) == ["Chair"]
+}
+
+test "a name with an accent is matched in either case, and however the accent is typed" {
+  name = each("Écho", "éCHO", "E\u{301}cho")
+  open = read_one("""
+    junction Écho
+    run Écho: {name} -> Écho, 1 min
+    lift Écho: Écho -> {name}, 1 min, stops 16:00
+    closed run {name}
+    closed lift {name}
+    """)
+  expect open == Mountain { junctions: ["Écho"] }
 }
 
 test "only a run or a lift that exists can be closed" {

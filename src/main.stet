@@ -37,7 +37,16 @@ fn read_sources(files: [cli.File]) -> List<input.Source> {
 }
 
 fn main() -> u8 {
-  // A mountain that has been read is always planned, with nothing left out.
+  // No file is left out, and a mountain that has been read is always planned in full.
+  claim before input.read(sources) {
+    any cli.read<Options>(_, _, _, _, _) returned given { sources.size == given.files.size }
+  }
+
+  claim before input.read(_) { io.read_text never failed }
+  claim before planner.plan_sweep(_, _, effort) {
+    any cli.read<Options>(_, _, _, _, _) returned given { effort == given.effort }
+  }
+
   claim after input.read(_) returned whole { planner.plan_sweep(whole, _, _) called }
 
   // Unless output is lost, the exit code and what's printed both tell the truth about that plan.

@@ -16,6 +16,9 @@ fn with_tool(scene: fn()) {
     ("typos", "patroller Ana: Bsae, starts 16:00\nclosed run Fcae"),
     ("night", "patroller Ana: Base, starts 00:10"),
     ("empty", ""),
+    ("tow", "lift Tow: Base -> Top, 9 min, stops 16:30"),
+    ("no-chair", "closed lift Chair"),
+    ("latin-1", ['#', 0xe9]),
   ]
   scenarios.run(main, autostart: false, files: files, scene)
 }
@@ -49,10 +52,19 @@ test "an incomplete plan exits with 1" with scenarios {
   })
 }
 
+test "every file counts, so a lift that's closed in the last one isn't ridden" with scenarios {
+  with_tool(() => {
+    expect run_command("hill on-time empty tow no-chair") == run_command("hill late")
+  })
+}
+
 test "a start that's probably on the wrong day gets a warning" with scenarios {
   stderr = "sweep: warning: Chair stops at 16:30, over 12 hours after Ana starts at 00:10. "
     + "Write 4 pm as 16:00, and ten past midnight as 24:10.\n"
-  with_tool(() => { expect run_command("hill night").stderr == stderr })
+  with_tool(() => {
+    expect run_command("hill night").stderr == stderr
+    expect run_command("hill night tow").stderr == stderr + stderr.replace("Chair", "Tow")
+  })
 }
 
 test "--effort takes a number from 1 up" with scenarios {
@@ -72,6 +84,8 @@ test "bad input exits with 2, and prints no plan" with scenarios {
 
       """)
     expect run_command("hill x") == refusal("sweep: \"x\": no such file or folder\n")
+    expect run_command("hill on-time latin-1")
+      == refusal("sweep: \"latin-1\": it isn't UTF-8 text\n")
     expect run_command("empty") == refusal("sweep: the files have no runs\n")
     expect run_command("").exit_code == 2
   })
