@@ -182,14 +182,15 @@ def check_plan(day, text):
     return Outcome(text, missed, finish, [minutes_moving(rows) for rows in routes.values()])
 
 
-def plan_and_check(day, files):
+def plan_and_check(day, files, options=()):
     """Plans the day from these lists of lines. If the plan is wrong, it's printed with them."""
     names = [f"{index}.txt" for index in range(len(files))]
     for name, lines in zip(names, files):
         with open(name, "w") as file:
             file.write("\n".join(lines))
 
-    result = subprocess.run([os.environ["PROGRAM"], *names], capture_output=True, text=True)
+    command = [os.environ["PROGRAM"], *options, *names]
+    result = subprocess.run(command, capture_output=True, text=True)
     try:
         assert not result.stderr, result.stderr
         outcome = check_plan(day, result.stdout)

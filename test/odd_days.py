@@ -65,3 +65,7 @@ for outcome in outcomes:
         seen[words] += words in outcome.text
 print(dict(seen))
 assert min(seen.values()) > 0
+
+# On these two days, a search that doesn't go on trying for the runs it has missed loses one more.
+assert len(try_day(34, 10, 40, 6).missed) <= 15
+assert len(try_day(41, 10, 40, 6).missed) <= 2

@@ -87,10 +87,10 @@ def make_day(seed, junction_count, run_count, patroller_count):
     )
 
 
-def try_resort(seed, junction_count, run_count, patroller_count):
+def try_resort(seed, junction_count, run_count, patroller_count, options=()):
     day = make_day(seed, junction_count, run_count, patroller_count)
     junctions = [f"junction J{junction}" for junction in range(junction_count)]
-    outcome = plan_and_check(day, [junctions + list(day.lines())])
+    outcome = plan_and_check(day, [junctions + list(day.lines())], options)
     print(f"seed {seed}:", outcome.text.partition("\n")[0], flush=True)
     assert not outcome.missed
     return outcome
@@ -107,7 +107,13 @@ def check_quality():
     assert sum(works) <= 1.04 * sum(work for _, work in BENCHMARKS.values()), works
 
 
-for small_seed in range(4):
-    assert try_resort(small_seed, 15, 30, 5) == try_resort(small_seed, 15, 30, 5)
+def check_repeatable():
+    """The same files give the same plan, but a longer search doesn't always end on that one."""
+    usual = [try_resort(seed, 15, 30, 5) for seed in range(4)]
+    assert usual == [try_resort(seed, 15, 30, 5) for seed in range(4)]
+    assert any(try_resort(seed, 15, 30, 5, ["--effort", "2"]) != usual[seed] for seed in range(4))
+
+
+check_repeatable()
 check_quality()
 try_resort(0, 450, 1000, 100)
