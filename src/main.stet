@@ -49,6 +49,11 @@ fn main() -> u8 {
 
   claim after input.read(_) returned whole { planner.plan_sweep(whole, _, _) called }
 
+  // There's always a plan, unless it stops at the options, as for --help, or a file is refused.
+  claim planner.plan_sweep called
+    or cli.read<Options> failed _
+    or (result == 2 and (io.read_text failed _ or input.read failed _))
+
   // Unless output is lost, the exit code and what's printed both tell the truth about that plan.
   claim every planner.plan_sweep(_, _, _) returned made {
     if io.write_stdout failed _ {

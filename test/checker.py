@@ -50,7 +50,7 @@ class Day:
         return [name for name, run in self.runs.items() if run.target == junction]
 
     def arrivals(self, people):
-        """Returns the earliest that anyone can get to each junction, from (junction, time) pairs."""
+        """Returns the earliest arrival at each junction, from any of the (junction, time) pairs."""
         reached, queue = {}, sorted((time, junction) for junction, time in people)
         while queue:
             time, junction = heapq.heappop(queue)

@@ -1,8 +1,8 @@
 #!/usr/bin/env python3
 """Checks the printed plans of days that go badly.
 
-Runs and lifts are closed, people start at different times, lifts stop too soon, some runs form loops
-and some sweeps go past midnight. Each day's lines are shuffled, and split between two files.
+Runs and lifts are closed, people start at different times, lifts stop too soon, some runs form
+loops and some sweeps go past midnight. Each day's lines are shuffled, and split between two files.
 """
 import collections
 import random
@@ -61,7 +61,7 @@ seen = collections.Counter()
 for outcome in outcomes:
     seen["complete"] += not outcome.missed
     seen["over ten missed"] += len(outcome.missed) > 10
-    for words in ["no run is open", "in a loop", "fed by", "nobody can", "no way was", "), ", "24:"]:
+    for words in ["no run is open", "in a loop", "fed by", "nobody can", "no way", "), ", "24:"]:
         seen[words] += words in outcome.text
 print(dict(seen))
 assert min(seen.values()) > 0

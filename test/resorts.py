@@ -1,8 +1,8 @@
 #!/usr/bin/env python3
 """Plans made-up resorts of up to 1,000 runs, and checks the printed plan against the rules.
 
-Each resort is built around a sweep of its own, and each lift stops just as that sweep's last ride on
-it ends. So there's little slack, but a complete plan is known to exist. Those of ordinary size
+Each resort is built around a sweep of its own, and each lift stops just as that sweep's last ride
+on it ends. So there's little slack, but a complete plan is known to exist. Those of ordinary size
 also have to finish early, and share the work.
 """
 import heapq
@@ -14,9 +14,9 @@ from checker import Day, Link, Patroller, plan_and_check
 START = 16 * 60
 
 # For each seed and number of junctions, runs and patrollers, what the search has achieved: the
-# minutes until the finish, and the root mean square of each person's minutes on the move. With other
-# random numbers in the search, the totals rose by up to 1% and 2.5%. When it stopped steering by the
-# finish they rose by 12% and 7%, and when it stopped steering by the work, by 0% and 8%.
+# minutes until the finish, and the root mean square of each person's minutes on the move. With
+# other random numbers in the search, the totals rose by up to 1% and 2.5%. When it stopped steering
+# by the finish they rose by 12% and 7%, and when it stopped steering by the work, by 0% and 8%.
 BENCHMARKS = {
     (1, 25, 60, 8): (125, 108.2),
     (0, 45, 100, 14): (119, 90.1),
