@@ -73,11 +73,28 @@ which:
 - each route begins where its patroller does and no earlier, and each leg follows on from the last,
   along an open run or lift, taking its full time.
 
-It's also proved of every plan that a cleared run has no uncleared run anywhere above it, that its
-list of missed runs has exactly the open runs that nobody clears, and that its headline begins with
-`COMPLETE` only if there are none.
+Also **proved**, and where each proof stops:
+- When someone starts to clear a run, every open run above it, however far, has been cleared.
+- A plan's list of missed runs has exactly the open runs that nobody clears, each once.
+- Unless the options or a file are refused, the whole mountain that was read is planned. What's
+  printed begins with `COMPLETE`, and the exit code is 0, if no run is missed. Otherwise it begins
+  with `INCOMPLETE`, every missed run is named, and the code is 1. If printing fails, the code is 3.
+  That no other run is named as missed, the reasons and the rest of the headline are only tested.
+- Each leg of a route gets a row, which says `CLEAR` only if the leg clears its run. A `CLEAR` row
+  names its run, and every feeder that someone else clears, with that person. This proof stops at
+  the row's cells. That `after` names nothing more, the other cells, the order of the rows and their
+  way into the printed text are only tested.
+- A warning is made for each lift that stops over twelve hours after anyone starts, and there are no
+  more than those. The rest of its words, and printing it, are only tested.
 
-**Only tested:** reading the files (including leaving out what's closed), the rest of the printed
-text, the exit codes, that travel takes the quickest way, and how good the plans are. On 300 small
-mountains the search matches one that tries everything. A script checks the printed plans of resorts
-of up to 1,000 runs against the rules.
+All of these take the mountain as it was read. **Only tested:**
+- Reading the files, including leaving out what's closed.
+- That the search's routes pass the check, and that travel takes the quickest way.
+- How good the plans are. On 300 small mountains the search matches one that tries everything. On
+  five resorts of 60 to 150 runs, the minutes until the finish have to stay within 2% of recorded
+  results in total, and the measure of work within 4%. Those results are the search's own, so they
+  show when it gets worse, and not how near it is to the best plan.
+
+Two scripts run the built program, and test/checker.py rechecks every line that it prints.
+test/resorts.py has resorts of up to 1,000 runs, and test/odd_days.py has 400 days with closures,
+different starting times, loops and missed runs.
