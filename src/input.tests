@@ -35,7 +35,7 @@ test "case, spacing, line endings and the order of files don't matter" {
 }
 
 test "a comment ends with its line, whichever line ending is used" {
-  ending = each("\n", "\r\n", "\r", "\u{85}", "\u{2028}", "\u{2029}")
+  ending = each("\n", "\r\n", "\r", "\u{b}", "\u{c}", "\u{85}", "\u{2028}", "\u{2029}")
   extra = ["# Open today", "run Gully: Top -> Base, 3 min", "closed lift Chair"].join(ending)
   open = read([Source { name: "a", text: every_kind }, Source { name: "b", text: extra }])
   expect open.runs.map(run => run.name) == ["Face #2", "Gully"] and open.lifts.is_empty()
