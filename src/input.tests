@@ -1,3 +1,5 @@
+import extra/ucd/breaks
+
 fn read_one(text: Str) -> Mountain { read([Source { name: "a", text }]) }
 
 // Returns the mistakes in some lines, which can use the junctions Top and Base.
@@ -40,6 +42,17 @@ test "a comment ends with its line, whichever line ending is used" {
   open = read([Source { name: "a", text: every_kind }, Source { name: "b", text: extra }])
   expect open.runs.map(run => run.name) == ["Face #2", "Gully"] and open.lifts.is_empty()
   expect mistakes_in("# One{ending}junction") == [`a:2: expected "junction NAME"`]
+}
+
+test "a comment ends wherever Unicode says that a line must, and nowhere else" {
+  for code in 0..=0xffff {
+    c = Char.of(u32(code)) else continue
+    text = "# One{c}piste"
+    is_two_lines =
+      breaks.line_segments(text).filter(part => part.break_kind == :mandatory).size == 2
+    expect (code, lines_of(Source { name: "a", text }).map(line => line.number))
+      == (code, if is_two_lines { [2] } else { [] })
+  }
 }
 
 test "a line that has the wrong layout is refused" {
