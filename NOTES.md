@@ -27,8 +27,8 @@
 - Patrollers travel by the quickest way as soon as they're free, and wait at the top of the run.
 - Runs that feed each other in a loop can never be cleared, since none can go first. They and the
   runs below them are missed, and the rest of the mountain is still planned.
-- A line, and so a comment, ends at LF, CR LF, a lone CR, or Unicode's NEL, line separator or
-  paragraph separator.
+- A line, and so a comment, ends at LF, CR LF, a lone CR, a vertical tab, a form feed, or Unicode's
+  NEL, line separator or paragraph separator.
 - Files that have no runs at all are refused. If every run is closed, the plan is complete.
 - A lift that stops more than twelve hours after someone starts gets a warning on standard error,
   since a time is probably wrong. The plan still takes the times as they're written.

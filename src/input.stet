@@ -98,7 +98,7 @@ fn lines_of(source: Source) -> List<Line> {
 // If an editor's line ending went unnoticed, a comment would hide all the runs and closures after
 // it.
 fn with_line_feeds(take text: Text) -> Text {
-  for ending in ["\r\n", "\r", "\u{85}", "\u{2028}", "\u{2029}"] {
+  for ending in ["\r\n", "\r", "\u{b}", "\u{c}", "\u{85}", "\u{2028}", "\u{2029}"] {
     text = text.replace(ending, "\n")
   }
 
