@@ -126,6 +126,17 @@ test "a name with an accent is matched in either case, and however the accent is
   expect open == Mountain { junctions: ["Écho"] }
 }
 
+test "a junction can't be declared again with a no-break space, or a character that can't be seen" {
+  twin = each("Mid\u{a0}Station", "Mid Station\u{200b}")
+  mistakes = mistakes_in("""
+    junction Mid Station
+    junction {twin}
+    run Upper: Top -> Mid Station, 5 min
+    run Lower: {twin} -> Base, 5 min
+    """)
+  expect mistakes is [only] and only.starts_with("a:2: there's already a junction named")
+}
+
 test "only a run or a lift that exists can be closed" {
   expect mistakes_in("closed run Face") == [`a:1: there's no run named "Face"`]
   expect mistakes_in(each("closed", "closed Face", "closed junction Top"))
