@@ -137,6 +137,46 @@ test "a junction can't be declared again with a no-break space, or a character t
   expect mistakes is [only] and only.starts_with("a:2: there's already a junction named")
 }
 
+// Each character that has a Unicode property.
+fn chars_with(property: Str) -> List<Char> {
+  ranges = unicode.property_ranges(property) else panic("it's one of Unicode's properties")
+  var chars = List<Char>()
+  for range in ranges.chunks(2) {
+    for code in range[0]..=range[1] { chars.push(Char.of(u32(code)) else continue) }
+  }
+
+  chars
+}
+
+test "names that look alike are the same name, wherever they're written" {
+  gaps = chars_with("Space_Separator").flat_map(c => ["É{c}B", "É {c}B{c}"])
+  unseen = chars_with("Default_Ignorable_Code_Point")
+    .flat_map(c => ["{c} É B", "E{c}\u{301} B", "É {c} B{c}"])
+  original = """
+    junction É B
+    run É B: É B -> É B, 1 min
+    lift É B: É B -> É B, 1 min, stops 16:00
+    patroller É B: É B, starts 16:00
+    """
+  for name in gaps + unseen {
+    expect (name, mistakes_in("{original}\n{original.replace("É B", name)}").size) == (name, 4)
+    open = read_one("""
+      {original}
+      run Other: {name} -> {name}, 1 min
+      closed run {name}
+      closed lift {name}
+      """)
+    expect open.runs.map(run => run.name) == ["Other"] and open.lifts.is_empty()
+  }
+}
+
+test "names that look different stay different, and a name has to have something to see" {
+  runs = ["A B", "AB", "A-B", "Á B"].map(name => "run {name}: Top -> Base, 1 min")
+  expect mistakes_in(runs.join("\n")) == []
+  expect mistakes_in("run {each("\u{a0}", "\u{200b}")}: Top -> Base, 1 min")
+    == [`a:1: expected "run NAME: TOP -> BOTTOM, 5 min"`]
+}
+
 test "only a run or a lift that exists can be closed" {
   expect mistakes_in("closed run Face") == [`a:1: there's no run named "Face"`]
   expect mistakes_in(each("closed", "closed Face", "closed junction Top"))
