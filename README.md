@@ -50,7 +50,8 @@ Give any number of text files, which are read as one. Their lines can be in any 
 - A lift goes one way, and a ride has to end by the time it stops.
 - Durations are whole minutes, from 1 to 1440. Times are 24-hour HH:MM, and go on past midnight as
   24:10.
-- Case doesn't matter in names. They can't contain `:`, and a junction's can't contain `,` or `->`.
+- Case, the kind or number of spaces between words, and invisible characters don't matter in names.
+  They can't contain `:`, and a junction's can't contain `,` or `->`.
 
 ## How it chooses
 It prefers the plan that misses the fewest runs, then the one that finishes first, and then the one

@@ -105,7 +105,14 @@ fn with_line_feeds(take text: Text) -> Text {
   text
 }
 
-fn single_spaced(text: Str) -> Text { unicode.trim(text).words().list().join(" ") }
+fn single_spaced(text: Str) -> Text { unicode.words(text).join(" ") }
+
+// Names that differ only in case, spacing or invisible characters have the same key. Pasted text is
+// full of those, and two junctions that looked alike would hide that one run feeds another.
+fn key_of(name: Str) -> Text {
+  visible = unicode.split_where(name, unicode.is_default_ignorable).join("")
+  unicode.name_key(single_spaced(visible))
+}
 
 // Returns the first word in lower case, and the rest.
 fn first_word(text: Str) -> (Text, Text) {
@@ -124,7 +131,7 @@ fn Reader.read_line(edit self, line: Line) {
   match kind {
     :junction => {
       [] = fields else fail wrong_layout(kind)
-      @junction_ids[unicode.name_key(name)] = JunctionId(@mountain.junctions.size)
+      @junction_ids[key_of(name)] = JunctionId(@mountain.junctions.size)
       @mountain.junctions.push(name)
     }
     :run => {
@@ -154,7 +161,7 @@ fn Reader.close(edit self, what: Str) {
     else => fail Mistake { message: `expected "closed run NAME" or "closed lift NAME"` }
   }
 
-  key = (kind, unicode.name_key(name))
+  key = (kind, key_of(name))
   if not @declared_at.has(key) {
     fail Mistake { message: "there's no {word} named \"{name}\"" }
   }
@@ -162,9 +169,7 @@ fn Reader.close(edit self, what: Str) {
   @closed.add(key)
 }
 
-fn Reader.is_open(self, kind: Kind, name: Str) -> Bool {
-  not @closed.has((kind, unicode.name_key(name)))
-}
+fn Reader.is_open(self, kind: Kind, name: Str) -> Bool { not @closed.has((kind, key_of(name))) }
 
 fn Reader.open_mountain(self) -> Mountain {
   Mountain {
@@ -178,7 +183,7 @@ fn wrong_layout(kind: Kind) -> Mistake { Mistake { message: "expected \"{kind.la
 
 // Checks a new name, and records where it was given.
 fn Reader.declare(edit self, kind: Kind, name: Str, line: Line) -> Text {
-  if name.is_empty() { fail wrong_layout(kind) }
+  if key_of(name).is_empty() { fail wrong_layout(kind) }
   if name.char_list().any(c => c.is_unsafe_to_print()) {
     fail Mistake { message: "a name can't contain a control character" }
   }
@@ -187,7 +192,7 @@ fn Reader.declare(edit self, kind: Kind, name: Str, line: Line) -> Text {
     fail Mistake { message: "a junction's name can't contain \",\" or \"->\"" }
   }
 
-  key = (kind, unicode.name_key(name))
+  key = (kind, key_of(name))
   if @declared_at.get(key) is some(place) {
     fail Mistake { message: "there's already a {kind.name} named \"{name}\", at {place}" }
   }
@@ -198,7 +203,7 @@ fn Reader.declare(edit self, kind: Kind, name: Str, line: Line) -> Text {
 
 // A junction has to be declared, because a misspelled one would hide that one run feeds another.
 fn Reader.junction(self, name: Str) -> JunctionId {
-  @junction_ids.get(unicode.name_key(name))
+  @junction_ids.get(key_of(name))
     else fail Mistake { message: "there's no junction named \"{name}\"" }
 }
 
