@@ -114,6 +114,7 @@ def check_repeatable():
     assert any(try_resort(seed, 15, 30, 5, ["--effort", "2"]) != usual[seed] for seed in range(4))
 
 
-check_repeatable()
-check_quality()
-try_resort(0, 450, 1000, 100)
+if __name__ == "__main__":
+    check_repeatable()
+    check_quality()
+    try_resort(0, 450, 1000, 100)

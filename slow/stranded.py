@@ -1,0 +1,28 @@
+#!/usr/bin/env python3
+"""Makes test/stranded.py's check on mountains of each shape and size, with few to most runs missed.
+
+It takes a few minutes. Run it in an empty folder, with the built program's path in PROGRAM.
+"""
+import os
+import sys
+
+sys.path.insert(0, os.path.join(os.path.dirname(__file__), "..", "test"))
+
+from checker import Link
+from resorts import make_day
+from stranded import check_slowdown, face, one_lift_day
+
+
+def ridge(chute_count, patroller_count):
+    """Each chute drops from its own junction on the ridge, so no two missed runs share a top."""
+    runs = {f"S{i}": Link(i, i + 1, 1) for i in range(chute_count - 1)}
+    runs.update({f"C{i}": Link(i, chute_count, 3 + i % 7) for i in range(chute_count)})
+    return one_lift_day(runs, chute_count, patroller_count)
+
+
+check_slowdown(ridge(175, 60), [14, 60])
+check_slowdown(ridge(75, 25), [14])
+check_slowdown(face(60, 20), [14])
+check_slowdown(face(1000, 100), [14, 80])
+check_slowdown(make_day(0, 65, 150, 25), [20, 35])
+check_slowdown(make_day(0, 450, 1000, 100), [20, 60, 180])
