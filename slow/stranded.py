@@ -25,4 +25,4 @@ check_slowdown(ridge(75, 25), [14])
 check_slowdown(face(60, 20), [14])
 check_slowdown(face(1000, 100), [14, 80])
 check_slowdown(make_day(0, 65, 150, 25), [20, 35])
-check_slowdown(make_day(0, 450, 1000, 100), [20, 60, 180])
+check_slowdown(make_day(0, 450, 1000, 100), [20, 40, 60])

@@ -63,14 +63,17 @@ pub fn first_jobs(mountain: Mountain, travel: Travel) -> List<Job> {
 pub fn assign(mountain: Mountain, travel: Travel, edit jobs: [Job]) -> Score {
   var team = mountain.patrollers.map(p => Progress { junction: p.junction, free_at: p.starts })
 
-  // When all the runs into each junction are clear, or none if one of them was missed.
+  // When all the runs into each junction are clear. It's none if one of them was missed, or nobody
+  // can get there any more.
   var safe_at = List<Time?>.filled(mountain.junctions.size, 0)
   var missed = mountain.runs.size, finish: Time = 0
 
   for edit job in jobs {
     run = mountain.runs[job.run]
     offer = best_offer(travel, team, job.patroller, run.top, safe_at[Int(run.top)]) else {
+      // Nothing comes back into reach, so the team needn't be asked about this top again.
       job.patroller = none
+      safe_at[Int(run.top)] = none
       safe_at[Int(run.bottom)] = none
       continue
     }

@@ -7,6 +7,9 @@ import ./plan { Action, Leg }
 // The `leave_by` of a way that has no lifts.
 const any_time = Int.max_value()
 
+// The last chance to leave a junction that has no way at all.
+const no_time = -1
+
 // A run or a lift, as a means of getting somewhere.
 type Link { action: Action, from: JunctionId, to: JunctionId, minutes: Int, stops: Time? }
 
@@ -15,7 +18,13 @@ type Way { minutes: Int, leave_by: Int, first_link: Size }
 
 // The ways to one destination. Those from junction j are `ways[offsets[j]..offsets[j + 1]]`. They
 // are quickest first, and each can be taken later than the one before it.
-type Approaches { offsets: List<Size>, ways: List<Way> }
+type Approaches {
+  offsets: List<Size>,
+  ways: List<Way>,
+  // For each junction, the `leave_by` of its last way. Everyone is asked about each run that's
+  // missed, so it has to be quick to find that they're too late.
+  last_chance: List<Int>,
+}
 
 pub type Travel { links: List<Link>, to: List<Approaches> }
 
@@ -83,7 +92,8 @@ fn approaches(links: [Link], links_into: [List<Size>], goal: Size, since: Time) 
     offsets.push(ways.size)
   }
 
-  Approaches { offsets, ways }
+  last_chance = found.map(from_junction => from_junction.last()?.leave_by else no_time)
+  Approaches { offsets, ways, last_chance }
 }
 
 fn is_better(a: (Size, Way), b: (Size, Way)) -> Bool {
@@ -104,11 +114,12 @@ fn Link.leave_by(self, arrive_by: Int) -> Int {
 
 fn Travel.quickest(self, from: JunctionId, to: JunctionId, leaving: Time) -> Way? {
   all = @to[Int(to)]
+  if leaving > all.last_chance[Int(from)] { return none }
   for way in all.ways[all.offsets[Int(from)]..all.offsets[Int(from) + 1]] {
     if leaving <= way.leave_by { return way }
   }
 
-  none
+  panic("the last way can be taken until the last chance")
 }
 
 // How long the quickest way takes, or none if there's no way at that time.
