@@ -95,6 +95,11 @@ fn route_rows(plan: Plan, who: Size) -> List<List<Text>> {
     any row in result { shows_leg(row, plan, who, leg) }
   }
 
+  // A leg that's only travel could be shown by any row above, so they're counted too.
+  claim result.count(row => says(row, "CLEAR"))
+    == plan.routes[who].count(leg => leg.action is :clear(_))
+  claim result.count(row => not says(row, "wait")) == plan.routes[who].size
+
   var rows = List<List<Text>>(), free_at = plan.mountain.patrollers[who].starts
   for leg in plan.routes[who] {
     if leg.start > free_at {
@@ -108,9 +113,11 @@ fn route_rows(plan: Plan, who: Size) -> List<List<Text>> {
   rows
 }
 
+spec fn says(row: [Text], verb: Str) -> Bool { row.size > 1 and row[1] == verb }
+
 // The row says CLEAR only if the leg clears its run, and then it says who to wait for.
 spec fn shows_leg(row: [Text], plan: Plan, who: Int, leg: Leg) -> Bool {
-  if row.size < 4 { return false }
+  if row.size < 4 or says(row, "wait") { return false }
   :clear(id) = leg.action else return row[1] != "CLEAR"
   row[1] == "CLEAR"
     and row[2] == plan.mountain.runs[id].name
