@@ -59,9 +59,12 @@ with the least and most even work (the smallest sum of squares of each person's 
 
 The search is simulated annealing, so it can overlook the best plan, or even a complete one when the
 lifts leave little slack. If a run is missed because "no way was found", `--effort 10` searches ten
-times as long. On four cores, 30 runs take under a second, 350 about 7 seconds and 1,000 about 12,
-or some three times that when runs are being missed. It's meant for up to about 1,000 runs. On a
-tight mountain of 5,000 it missed over half, though a complete plan existed.
+times as long, which may or may not help. It's meant for up to about 1,000 runs. Even at that size,
+a mountain with no slack can have a third of its runs missed though a complete plan exists (see
+NOTES.md).
+
+On four cores, 30 runs take under a second, 350 about 4 seconds and 1,000 about 6. When runs are
+being missed it takes up to about seven times as long.
 
 ## What's proved, and what's tested
 The search isn't proved. **Its routes are checked on every run** before anything is printed, and the
@@ -75,16 +78,17 @@ which:
   along an open run or lift, taking its full time.
 
 Also **proved**, and where each proof stops:
-- When someone starts to clear a run, every open run above it, however far, has been cleared.
+- When someone starts to clear a run, every run that leads down to it by open runs, however far
+  above, has been cleared. A closed run or a lift in between breaks that chain.
 - A plan's list of missed runs has exactly the open runs that nobody clears, each once.
 - Unless the options or a file are refused, the whole mountain that was read is planned. What's
   printed begins with `COMPLETE`, and the exit code is 0, if no run is missed. Otherwise it begins
   with `INCOMPLETE`, every missed run is named, and the code is 1. If printing fails, the code is 3.
   That no other run is named as missed, the reasons and the rest of the headline are only tested.
-- Each leg of a route gets a row, which says `CLEAR` only if the leg clears its run. A `CLEAR` row
-  names its run, and every feeder that someone else clears, with that person. This proof stops at
-  the row's cells. That `after` names nothing more, the other cells, the order of the rows and their
-  way into the printed text are only tested.
+- Apart from waits, a route has as many rows as legs, and as many `CLEAR` rows as runs that it
+  clears. Each of those runs has a `CLEAR` row that names it, and every feeder that someone else
+  clears, with that person. This proof stops at the row's cells. That `after` names nothing more,
+  the other cells, the order of the rows and their way into the printed text are only tested.
 - A warning is made for each lift that stops over twelve hours after anyone starts, and there are no
   more than those. The rest of its words, and printing it, are only tested.
 
@@ -96,6 +100,7 @@ All of these take the mountain as it was read. **Only tested:**
   results in total, and the measure of work within 4%. Those results are the search's own, so they
   show when it gets worse, and not how near it is to the best plan.
 
-Two scripts run the built program, and test/checker.py rechecks every line that it prints.
+Scripts run the built program, and test/checker.py rechecks every line that it prints.
 test/resorts.py has resorts of up to 1,000 runs, and test/odd_days.py has 400 days with closures,
-different starting times, loops and missed runs.
+different starting times, loops and missed runs. test/stranded.py times a day on which the lifts
+stop too soon, and slow/stranded.py, which is run by hand, times more of them.
