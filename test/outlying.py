@@ -1,0 +1,28 @@
+#!/usr/bin/env python3
+"""Checks that runs aren't missed just because it takes a long time to get to them.
+
+Each day adds an outlying bowl to a resort that's known to have a complete plan, with one more
+patroller for each of the bowl's runs. So the whole day has a complete plan too.
+"""
+from checker import Day, Link, Patroller, plan_and_check
+from resorts import START, make_day
+
+
+def with_bowl(day, run_count, ride_minutes):
+    """The bowl is one ride from the summit, and the resort's own lifts run for an extra hour."""
+    top = 1 + max(run.target for run in day.runs.values())
+    runs = {f"Bowl{i}": Link(top, top + 1 + i, 5) for i in range(run_count)}
+    lifts = {name: lift._replace(stops=lift.stops + 60) for name, lift in day.lifts.items()}
+    lifts["Snowcat"] = Link(0, top, ride_minutes, START + ride_minutes)
+    crew = {f"Crew{i}": Patroller(0, START) for i in range(run_count)}
+    return Day({**day.runs, **runs}, lifts, {**day.patrollers, **crew})
+
+
+def plan(day):
+    junction_count = 1 + max(run.target for run in day.runs.values())
+    junctions = [f"junction J{junction}" for junction in range(junction_count)]
+    return plan_and_check(day, [junctions + list(day.lines())])
+
+
+outcome = plan(with_bowl(make_day(2, 15, 30, 4), run_count=3, ride_minutes=90))
+assert not outcome.missed, outcome.text.partition("\n")[0]
