@@ -4,6 +4,8 @@
 Each day adds an outlying bowl to a resort that's known to have a complete plan, with one more
 patroller for each of the bowl's runs. So the whole day has a complete plan too.
 """
+import random
+
 from checker import Day, Link, Patroller, plan_and_check
 from resorts import START, make_day
 
@@ -24,5 +26,13 @@ def plan(day):
     return plan_and_check(day, [junctions + list(day.lines())])
 
 
-outcome = plan(with_bowl(make_day(2, 15, 30, 4), run_count=3, ride_minutes=90))
-assert not outcome.missed, outcome.text.partition("\n")[0]
+def random_day(seed):
+    rng = random.Random(seed)
+    resort = make_day(seed, *rng.choice([(8, 12, 2), (15, 30, 4), (20, 40, 6)]))
+    return with_bowl(resort, rng.randint(1, 5), rng.choice([45, 90, 180, 360, 600]))
+
+
+days = [with_bowl(make_day(2, 15, 30, 4), run_count=3, ride_minutes=90)]
+days += map(random_day, range(30))
+missed = [len(plan(day).missed) for day in days]
+assert not any(missed), missed
