@@ -5,10 +5,27 @@ import ./mountain { Mountain, PatrollerId }
 import ./schedule { Job, Score }
 import ./travel { Travel }
 
-// Each round runs a search from each of these temperatures, which are in units of an average run's
-// time. Cool ones polish a plan, and hot ones can escape from one that misses a run.
-const polishing_heats = [0.2, 0.5, 1.0, 2.0]
-const escaping_heats = [1.0, 2.0, 4.0, 8.0]
+// One search in a round. `heat` is its first temperature, in units of an average run's time.
+type Search { heat: F64, aim: Aim = :whole_score }
+
+// Steering by the whole score packs the runs in before the lifts stop. But a run that takes a long
+// trip can then cost more to clear than to miss, so some searches count only the misses.
+type Aim = whole_score | fewest_missed
+
+// Cool searches polish a plan, and hotter ones can escape from one that misses a run.
+const polishing_round = [
+  Search { heat: 0.2 },
+  Search { heat: 0.5 },
+  Search { heat: 1.0 },
+  Search { heat: 2.0 },
+]
+
+const escaping_round = [
+  Search { heat: 1.0, aim: :fewest_missed },
+  Search { heat: 2.0, aim: :fewest_missed },
+  Search { heat: 4.0 },
+  Search { heat: 8.0 },
+]
 
 // How far a search's temperature falls, as a share of where it began.
 const cooling = 0.05
@@ -40,13 +57,13 @@ pub fn best_jobs(mountain: Mountain, travel: Travel, effort: Effort) -> List<Job
   count = best.jobs.size
   steps = effort * min(steps_per_pair_of_jobs * count * count, max_jobs_timed / count)
   var seeds = random.new(0)
-  improve(mountain, travel, edit best, polishing_heats, steps, edit seeds)
+  improve(mountain, travel, edit best, polishing_round, steps, edit seeds)
   for _ in 0..max_escaping_rounds {
     if best.jobs.all(job => job.patroller is not none) { break }
-    improve(mountain, travel, edit best, escaping_heats, steps, edit seeds)
+    improve(mountain, travel, edit best, escaping_round, steps, edit seeds)
   }
 
-  improve(mountain, travel, edit best, polishing_heats, steps, edit seeds)
+  improve(mountain, travel, edit best, polishing_round, steps, edit seeds)
   best.jobs
 }
 
@@ -55,15 +72,15 @@ fn improve(
   mountain: Mountain,
   travel: Travel,
   edit best: Candidate,
-  heats: [F64],
+  round: [Search],
   steps: Int,
   edit seeds: Rng,
 ) {
   seed = seeds.next()
-  var results = List.filled(heats.size, best)
+  var results = List.filled(round.size, best)
   results.parallel_each((index, edit result) => {
     var rng = random.stream(seed, index)
-    anneal(mountain, travel, edit result, heats[index], steps, edit rng)
+    anneal(mountain, travel, edit result, round[index], steps, edit rng)
   })
 
   best = copy results.min_by(result => result.score) else panic("there's at least one search")
@@ -78,19 +95,24 @@ fn anneal(
   mountain: Mountain,
   travel: Travel,
   edit best: Candidate,
-  heat: F64,
+  search: Search,
   steps: Int,
   edit rng: Rng,
 ) {
   run_minutes = F64(mountain.runs.sum(run => run.minutes)) / F64(mountain.runs.size)
   var current = copy best
   for step in 0..steps {
-    temperature = run_minutes * heat * F64(cooling).pow(F64(step) / F64(steps))
+    temperature = run_minutes * search.heat * F64(cooling).pow(F64(step) / F64(steps))
     var jobs = copy current.jobs
     change(mountain, edit jobs, edit rng)
     trial = candidate(mountain, travel, jobs)
     if trial.score < best.score { best = trial }
-    rise = cost(mountain, trial.score, run_minutes) - cost(mountain, current.score, run_minutes)
+    rise = match search.aim {
+      :whole_score =>
+        cost(mountain, trial.score, run_minutes) - cost(mountain, current.score, run_minutes)
+      :fewest_missed => miss_cost * run_minutes * F64(trial.score.missed - current.score.missed)
+    }
+
     if rise <= 0.0 or rng.float() < (-rise / temperature).exp() {
       current = trial
       if step % steps_between_sorts == 0 { put_in_time_order(edit current.jobs) }
