@@ -1,5 +1,5 @@
 #!/usr/bin/env python3
-"""Checks that runs aren't missed just because it takes a long time to get to them.
+"""Checks that runs that take a long time to get to aren't missed, and don't delay the others.
 
 Each day adds an outlying bowl to a resort that's known to have a complete plan, with one more
 patroller for each of the bowl's runs. So the whole day has a complete plan too.
@@ -10,12 +10,18 @@ from checker import Day, Link, Patroller, plan_and_check
 from resorts import START, make_day
 
 
+def easy_resort(seed, *size):
+    """Every lift runs for an hour longer than a complete plan needs."""
+    day = make_day(seed, *size)
+    lifts = {name: lift._replace(stops=lift.stops + 60) for name, lift in day.lifts.items()}
+    return Day(day.runs, lifts, day.patrollers)
+
+
 def with_bowl(day, run_count, ride_minutes):
-    """The bowl is one ride from the summit, and the resort's own lifts run for an extra hour."""
+    """The bowl is one ride from the summit, and each of its runs takes five minutes."""
     top = 1 + max(run.target for run in day.runs.values())
     runs = {f"Bowl{i}": Link(top, top + 1 + i, 5) for i in range(run_count)}
-    lifts = {name: lift._replace(stops=lift.stops + 60) for name, lift in day.lifts.items()}
-    lifts["Snowcat"] = Link(0, top, ride_minutes, START + ride_minutes)
+    lifts = {**day.lifts, "Snowcat": Link(0, top, ride_minutes, START + ride_minutes)}
     crew = {f"Crew{i}": Patroller(0, START) for i in range(run_count)}
     return Day({**day.runs, **runs}, lifts, {**day.patrollers, **crew})
 
@@ -28,11 +34,15 @@ def plan(day):
 
 def random_day(seed):
     rng = random.Random(seed)
-    resort = make_day(seed, *rng.choice([(8, 12, 2), (15, 30, 4), (20, 40, 6)]))
+    resort = easy_resort(seed, *rng.choice([(8, 12, 2), (15, 30, 4), (20, 40, 6)]))
     return with_bowl(resort, rng.randint(1, 5), rng.choice([45, 90, 180, 360, 600]))
 
 
-days = [with_bowl(make_day(2, 15, 30, 4), run_count=3, ride_minutes=90)]
+days = [with_bowl(easy_resort(2, 15, 30, 4), run_count=3, ride_minutes=90)]
 days += map(random_day, range(30))
 missed = [len(plan(day).missed) for day in days]
 assert not any(missed), missed
+
+resort = easy_resort(0, 15, 30, 4)
+finishes = [plan(day).finish - START for day in [resort, with_bowl(resort, 3, ride_minutes=90)]]
+assert finishes[1] <= 1.05 * finishes[0], finishes
