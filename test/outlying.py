@@ -43,6 +43,11 @@ days += map(random_day, range(30))
 missed = [len(plan(day).missed) for day in days]
 assert not any(missed), missed
 
-resort = easy_resort(0, 15, 30, 4)
-finishes = [plan(day).finish - START for day in [resort, with_bowl(resort, 3, ride_minutes=90)]]
-assert finishes[1] <= 1.05 * finishes[0], finishes
+# The crew alone can clear the bowl by the time that the resort is swept. The 5% is for the search's
+# luck, as in resorts.py.
+for seed in range(8):
+    resort = easy_resort(seed, 15, 30, 4)
+    alone = plan(resort).finish - START
+    outcome = plan(with_bowl(resort, run_count=3 - seed % 3, ride_minutes=min(90, alone - 5)))
+    together = outcome.finish - START
+    assert not outcome.missed and together <= 1.05 * alone, (seed, alone, together)
