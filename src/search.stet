@@ -108,8 +108,8 @@ fn anneal(
     trial = candidate(mountain, travel, jobs)
     if trial.score < best.score { best = trial }
     rise = match search.aim {
-      :whole_score =>
-        cost(mountain, trial.score, run_minutes) - cost(mountain, current.score, run_minutes)
+      :whole_score => cost(mountain, without_false_savings(trial.score, best.score), run_minutes)
+        - cost(mountain, without_false_savings(current.score, best.score), run_minutes)
       :fewest_missed => miss_cost * run_minutes * F64(trial.score.missed - current.score.missed)
     }
 
@@ -124,6 +124,13 @@ fn anneal(
 fn cost(mountain: Mountain, score: Score, run_minutes: F64) -> F64 {
   typical_work = (F64(score.strain) / F64(mountain.patrollers.size)).sqrt()
   miss_cost * run_minutes * F64(score.missed) + F64(score.finish) + typical_work
+}
+
+// Time that's saved by missing more runs than the best plan does is no saving. If it counted, a
+// search would drop a faraway run, and spend its steps polishing plans that can't be chosen.
+fn without_false_savings(score: Score, best: Score) -> Score {
+  if score.missed <= best.missed { return score }
+  Score { ..score, finish: max(score.finish, best.finish), strain: max(score.strain, best.strain) }
 }
 
 // Makes neighbors in the list neighbors in time, so that a nearby change is a plausible one.
