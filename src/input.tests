@@ -1,5 +1,3 @@
-import extra/ucd/breaks
-
 fn read_one(text: Str) -> Mountain { read([Source { name: "a", text }]) }
 
 // Returns the mistakes in some lines, which can use the junctions Top and Base.
@@ -45,13 +43,14 @@ test "a comment ends with its line, whichever line ending is used" {
 }
 
 test "a comment ends wherever Unicode says that a line must, and nowhere else" {
+  // Unicode's mandatory breaks are all of its white space, apart from the spaces and the tab.
+  spaces = chars_with("Space_Separator")
+  endings = chars_with("White_Space").filter(c => c != '\t' and not spaces.has(c))
   for code in 0..=0xffff {
     c = Char.of(u32(code)) else continue
     text = "# One{c}piste"
-    is_two_lines =
-      breaks.line_segments(text).filter(part => part.break_kind == :mandatory).size == 2
     expect (code, lines_of(Source { name: "a", text }).map(line => line.number))
-      == (code, if is_two_lines { [2] } else { [] })
+      == (code, if endings.has(c) { [2] } else { [] })
   }
 }
 
