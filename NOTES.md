@@ -8,12 +8,13 @@
   feeding a run, so neither holds a run back. That assumes that the lifts are closed to the public
   when the sweep starts. So with an open run above a closed one, the run below can be cleared first,
   and a skier who ducks the rope would come down behind the sweep.
-- **Is it acceptable for a large, tight mountain to get an incomplete plan when a complete one
-  exists?** The search doesn't try everything. `make_day(3, 700, 1000, 100)` in test/resorts.py has
-  no slack, and misses one high run and the 354 below it, even with `--effort 10`. With 15 more
-  minutes on each lift it's complete. Such a plan says that it's incomplete, and "no way was found".
-  Finding these plans would take another search method, and ruling out the problem would take an
-  exact one, with no limit on its time.
+- **Is it acceptable for a tight day to get an incomplete plan when a complete one exists?** The
+  search doesn't try everything. `make_day(3, 700, 1000, 100)` in test/resorts.py has no slack, and
+  misses one high run and the 354 below it, even with `--effort 10`. With 15 more minutes on each
+  lift it's complete. A smaller mountain with no slack can lose a run too, as `make_day(3, 25, 60,
+  8)` does with three outlying runs that are 45 minutes away. Such a plan says that it's incomplete,
+  and "no way was found". Finding these plans would take another search method, and ruling out the
+  problem would take an exact one, with no limit on its time.
 - **Should a start before noon be questioned?** `starts 04:00`, meant as 4 pm, is warned of only if
   some lift stops after 16:00. If the last lift stopped at 15:45, the plan rides it at 04:00 and
   says COMPLETE, with no warning. Refusing morning times would catch that, but would also rule out a

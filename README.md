@@ -51,7 +51,8 @@ Give any number of text files, which are read as one. Their lines can be in any 
 - Durations are whole minutes, from 1 to 1440. Times are 24-hour HH:MM, and go on past midnight as
   24:10.
 - Case, the kind or number of spaces between words, and invisible characters don't matter in names.
-  They can't contain `:`, and a junction's can't contain `,` or `->`.
+  They can't contain `:`, control characters or marks that change the direction of text, and a
+  junction's can't contain `,` or `->`.
 
 ## How it chooses
 It prefers the plan that misses the fewest runs, then the one that finishes first, and then the one
@@ -102,5 +103,6 @@ All of these take the mountain as it was read. **Only tested:**
 
 Scripts run the built program, and test/checker.py rechecks every line that it prints.
 test/resorts.py has resorts of up to 1,000 runs, and test/odd_days.py has 400 days with closures,
-different starting times, loops and missed runs. test/stranded.py times a day on which the lifts
-stop too soon, and slow/stranded.py, which is run by hand, times more of them.
+different starting times, loops and missed runs. test/outlying.py has runs that take a long ride to
+reach. test/stranded.py times a day on which the lifts stop too soon, and slow/stranded.py, which is
+run by hand, times more of them.
