@@ -1,27 +1,9 @@
 # Notes
 
 ## Open questions
-- **Must patrollers end up at a base?** The spec doesn't say so, and has no such place. A route ends
-  at the bottom of its last run, and the plan says where that is. So someone can finish in a bowl
-  whose only lift has stopped, and the leader has to arrange the way home.
-- **Can a stray skier arrive by a lift, or down a closed run?** The spec names only open runs as
-  feeding a run, so neither holds a run back. That assumes that the lifts are closed to the public
-  when the sweep starts. So with an open run above a closed one, the run below can be cleared first,
-  and a skier who ducks the rope would come down behind the sweep.
-- **Is it acceptable for a tight day to get an incomplete plan when a complete one exists?** The
-  search doesn't try everything. `make_day(3, 700, 1000, 100)` in test/resorts.py has no slack, and
-  misses one high run and the 354 below it, even with `--effort 10`. With 15 more minutes on each
-  lift it's complete. A smaller mountain with no slack can lose a run too, as `make_day(3, 25, 60,
-  8)` does with three outlying runs that are 45 minutes away. Such a plan says that it's incomplete,
-  and "no way was found". Finding these plans would take another search method, and ruling out the
-  problem would take an exact one, with no limit on its time.
-- **Should a start before noon be questioned?** `starts 04:00`, meant as 4 pm, is warned of only if
-  some lift stops after 16:00. If the last lift stopped at 15:45, the plan rides it at 04:00 and
-  says COMPLETE, with no warning. Refusing morning times would catch that, but would also rule out a
-  sweep after an early closure.
-- **Should a two-way traverse be sweepable?** Written as two runs, each feeds the other, so by the
-  spec's rule they and everything below them are missed. The leader can write it as one run, but
-  then it's only skied one way.
+- **Can someone with no way home "lose" it?** It's taken that they can't. So if such a person can
+  reach a missed run's top, the reason is "no way was found to clear it and get home", and never
+  "nobody could get home", since they were free to clear it.
 
 ## Rules that must always hold
 1. Nobody is on a lift after it has stopped.
@@ -32,16 +14,26 @@
    that were missed.
 5. Every route can be followed: it begins where and when its patroller does, each leg begins where
    the last one ended and takes its full time, and none uses a closed run or lift.
+6. When there's a base, everyone who could get home from where and when they start ends at their
+   home, even if a run is missed for it.
+7. A plan says COMPLETE only if every open run is cleared and, when there's a base, everyone gets
+   home. It names exactly those who don't.
 
 ## Other rules
 - The same files and options always give the same plan.
 - A run feeds into every run that begins at the junction where it ends. A run can be started in the
   same minute that its last feeder is finished.
+- Only open runs feed a run. A lift or a closed run holds nothing back, so with an open run above a
+  closed one, the run below can be cleared first.
 - A run is cleared once, by one patroller, and clearing it takes its usual skiing time.
 - Getting on or off a lift takes no time, and any number of patrollers can share a lift or a run.
 - Patrollers travel by the quickest way as soon as they're free, and wait at the top of the run.
 - Runs that feed each other in a loop can never be cleared, since none can go first. They and the
-  runs below them are missed, and the rest of the mountain is still planned.
+  runs below them are missed, and the rest of the mountain is still planned. A two-way traverse,
+  written as two runs, is such a loop.
+- A tight day may get an incomplete plan though a complete one exists. The plan says that it's
+  incomplete, and that "no way was found". `make_day(3, 700, 1000, 100)` in test/resorts.py has no
+  slack, and misses one high run and the 354 below it, even with `--effort 10`.
 - A line, and so a comment, ends at LF, CR LF, a lone CR, a vertical tab, a form feed, or Unicode's
   NEL, line separator or paragraph separator.
 - Names that look different are different. If `Devil's Elbow` is declared with both a straight and a
@@ -49,3 +41,21 @@
 - Files that have no runs at all are refused. If every run is closed, the plan is complete.
 - A lift that stops more than twelve hours after someone starts gets a warning on standard error,
   since a time is probably wrong. The plan still takes the times as they're written.
+- Morning starts are allowed. So `starts 04:00`, meant as 4 pm, gets no warning unless some lift
+  stops after 16:00.
+
+## Rules for getting home
+These apply only when there's a base. With none, a route ends at its last run.
+- A patroller's home is any base, unless their line names one. A base that isn't a declared junction
+  is bad input, and so is a home that isn't a base, even in files that have no base.
+- Straight after their last run, or at their starting time if they have none, each patroller takes
+  the quickest way home. It counts as minutes on the move.
+- Someone who has no way home from the start may still clear runs, and stops after the last one.
+- The best plan misses the fewest runs, then ends its last clearing first, then ends the last leg of
+  any route first, and then has the least and most even work.
+- The second line names everyone with no way home, and where they end up. If there's nobody to name,
+  it gives the end of the last leg, and is left out if nobody moves.
+- A missed run that isn't in a loop, below a missed run or out of reach has one of two reasons. It's
+  "nobody could get home" if everyone who can reach its top would lose their way home by going
+  straight there and clearing it at once. Otherwise it's "no way was found".
+- A large resort takes no more than about twice as long to plan as it does with no base.
