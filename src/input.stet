@@ -75,10 +75,11 @@ spec fn outlasts_a_start(lift: Lift, patrollers: [Patroller]) -> Bool {
 }
 
 // Lines are read in stages, so that a name is known before any line that refers to it.
-type Stage = junctions | details | closures
+type Stage = junctions | bases | details | closures
 
 table stage_of(keyword: Str) -> Stage {
   "junction" => :junctions
+  "base"     => :bases
   "closed"   => :closures
   else       => :details
 }
@@ -122,8 +123,10 @@ fn first_word(text: Str) -> (Text, Text) {
 
 fn Reader.read_line(edit self, line: Line) {
   if line.keyword == "closed" { return @close(line.rest) }
-  kind = Kind.from_name(line.keyword)
-    else fail Mistake { message: "a line must begin with junction, run, lift, patroller or closed" }
+  if line.keyword == "base" { return @add_base(line.rest) }
+  kind = Kind.from_name(line.keyword) else fail Mistake {
+    message: "a line must begin with junction, base, run, lift, patroller or closed",
+  }
 
   (written_name, details) = line.rest.cut(':')
   name = @declare(kind, written_name.trim(), line)
@@ -146,11 +149,29 @@ fn Reader.read_line(edit self, line: Line) {
       @mountain.lifts.push(Lift { name, from, to, minutes, stops: read_time("stops", stops) })
     }
     :patroller => {
-      [place, starts] = fields else fail wrong_layout(kind)
+      [place, time, ..] = fields else fail wrong_layout(kind)
+      if fields.size > 3 { fail wrong_layout(kind) }
       junction = @junction(place)
-      @mountain.patrollers.push(Patroller { name, junction, starts: read_time("starts", starts) })
+      starts = read_time("starts", time)
+      home: JunctionId? = if fields.get(2) is some(field) { @home(field) } else { none }
+      @mountain.patrollers.push(Patroller { name, junction, starts, home })
     }
   }
+}
+
+fn Reader.add_base(edit self, name: Str) {
+  if name.is_empty() { fail Mistake { message: `expected "base JUNCTION"` } }
+  @mountain.bases.push_unique(@junction(name))
+}
+
+fn Reader.home(self, field: Str) -> JunctionId {
+  (word, name) = first_word(field)
+  if word != "home" or name.is_empty() {
+    fail Mistake { message: "expected \"home BASE\", not \"{field}\"" }
+  }
+
+  if @junction_ids.get(key_of(name)) is some(id) and @mountain.bases.has(id) { return id }
+  fail Mistake { message: "there's no base named \"{name}\"" }
 }
 
 fn Reader.close(edit self, what: Str) {

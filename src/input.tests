@@ -56,7 +56,7 @@ test "a comment ends wherever Unicode says that a line must, and nowhere else" {
 
 test "a line that has the wrong layout is refused" {
   expect mistakes_in("piste A")
-    == ["a:1: a line must begin with junction, run, lift, patroller or closed"]
+    == ["a:1: a line must begin with junction, base, run, lift, patroller or closed"]
   expect mistakes_in(each("junction", "junction A: B")) == [`a:1: expected "junction NAME"`]
   expect mistakes_in(each("run A", "run A: Top, 5 min", "run A: Top -> Base, 5 min, closed"))
     == [`a:1: expected "run NAME: TOP -> BOTTOM, 5 min"`]
@@ -111,6 +111,35 @@ test "a closed run or lift is left out, and nothing else is" {
   open = read_one("{closures}\n{every_kind}\n{others}")
   expect open.runs.map(run => run.name) == ["Gully"]
   expect open.lifts.map(lift => lift.name) == ["Chair"]
+}
+
+test "bases and homes are read in any order, and a base can be repeated" {
+  open = read_one("""
+    patroller Ana: Top, starts 16:00, HOME east\u{a0}base\u{200b}
+    Base EAST  BASE
+    base Base
+    base East Base
+    junction East Base
+    {every_kind}
+    """)
+  expect open.bases.map(id => open.junctions[id]) == ["East Base", "Base"]
+  expect open.patrollers.map(patroller => patroller.home) == [open.bases[0], none]
+}
+
+test "a base has to be a junction, and a home has to be a base" {
+  expect mistakes_in("base") == [`a:1: expected "base JUNCTION"`]
+  expect mistakes_in("base Bsae") == [`a:1: there's no junction named "Bsae"`]
+  name = each("Top", "Bsae")
+  expect mistakes_in("patroller A: Top, starts 16:00, home {name}\n{each("base Base", "")}")
+    == ["a:1: there's no base named \"{name}\""]
+}
+
+test "only a home can follow a patroller's starting time" {
+  field = each("", "home", "Base", "ends Base")
+  expect mistakes_in("patroller A: Top, starts 16:00, {field}\nbase Base")
+    == ["a:1: expected \"home BASE\", not \"{field}\""]
+  expect mistakes_in("patroller A: Top, starts 16:00, home Base, home Base\nbase Base")
+    == [`a:1: expected "patroller NAME: JUNCTION, starts 16:00"`]
 }
 
 test "a name with an accent is matched in either case, and however the accent is typed" {

@@ -10,11 +10,14 @@ pub type PatrollerId = index of Mountain.patrollers
 // A run feeds into every run whose top is its bottom.
 pub data Run { name: Text, top: JunctionId, bottom: JunctionId, minutes: Minutes }
 pub data Lift { name: Text, from: JunctionId, to: JunctionId, minutes: Minutes, stops: Time }
-pub data Patroller { name: Text, junction: JunctionId, starts: Time }
+
+// Someone whose `home` is none can end at any base.
+pub data Patroller { name: Text, junction: JunctionId, starts: Time, home: JunctionId? = none }
 
 // Closed runs and lifts are left out, so nothing can use one or wait for it.
 pub data Mountain {
   junctions: List<Text> = [],
+  bases: List<JunctionId> = [],  // If there are none, nobody has to get home.
   runs: List<Run> = [],
   lifts: List<Lift> = [],
   patrollers: List<Patroller> = [],
