@@ -2,7 +2,7 @@
 import random
 import ./clock
 import ./input
-import ./mountain { JunctionId, Mountain }
+import ./mountain { JunctionId, Mountain, Patroller }
 
 // Reads lines that can use the junctions A to F without declaring them.
 pub fn mountain_of(text: Str) -> Mountain {
@@ -36,6 +36,21 @@ pub fn random_mountain(seed: Int, max_runs: Int, max_patrollers: Int) -> Mountai
   mountain_of(text)
 }
 
+// Adds one to three bases, most of them where a run ends, and names some patrollers' homes.
+pub fn with_random_bases(take mountain: Mountain, seed: Int) -> Mountain {
+  var rng = random.stream(u64(seed), 1)
+  for _ in 0..rng.between(1, 3) {
+    run = mountain.runs[rng.below(mountain.runs.size)]
+    mountain.bases.push_unique(if rng.chance(0.8) { run.bottom } else { run.top })
+  }
+
+  for edit patroller in mountain.patrollers {
+    if rng.chance(0.4) { patroller.home = rng.choice(mountain.bases) }
+  }
+
+  mountain
+}
+
 // A plain model of travel: tries every run and lift until no arrival gets any earlier.
 pub fn earliest_arrival(
   mountain: Mountain,
@@ -59,4 +74,17 @@ pub fn earliest_arrival(
   }
 
   reached.get(to)
+}
+
+// When the patroller could first be home, by that model.
+pub fn earliest_home(
+  mountain: Mountain,
+  patroller: Patroller,
+  from: JunctionId,
+  leaving: Int,
+) -> Int? {
+  mountain.bases
+    .filter(base => patroller.home is none or patroller.home == base)
+    .filter_map(base => earliest_arrival(mountain, from, base, leaving))
+    .min()
 }

@@ -1,7 +1,7 @@
 // The quickest way between two junctions. It depends on when you leave, since lifts stop, but
 // nothing ever opens, so it never pays to wait on the way.
 import ./clock { Time }
-import ./mountain { JunctionId, LiftId, Mountain, Patroller, RunId }
+import ./mountain { JunctionId, LiftId, Mountain, Patroller, PatrollerId, RunId }
 import ./plan { Action, Leg }
 
 // The `leave_by` of a way that has no lifts.
@@ -26,7 +26,13 @@ type Approaches {
   last_chance: List<Int>,
 }
 
-pub type Travel { links: List<Link>, to: List<Approaches> }
+pub type Travel {
+  links: List<Link>,
+  to: List<Approaches>,  // To each junction, and last of all to any base.
+  // Where each patroller's home is in `to`. It's none for someone with no way home from the start,
+  // and so for everyone if there's no base.
+  homes: List<Size?>,
+}
 
 // Works out every way that can still be taken when the first patroller starts.
 pub fn Travel.new(mountain: Mountain) -> Travel {
@@ -35,8 +41,19 @@ pub fn Travel.new(mountain: Mountain) -> Travel {
   var links_into = List.filled(mountain.junctions.size, List<Size>())
   for index, link in links { links_into[Int(link.to)].push(index) }
 
-  to = List.filled_by(mountain.junctions.size, goal => approaches(links, links_into, goal, since))
-  Travel { links, to }
+  any_base = mountain.junctions.size
+  var to =
+    List.filled_by(any_base, goal => approaches(links, links_into, [JunctionId(goal)], since))
+  to.push(approaches(links, links_into, mountain.bases, since))
+
+  var homes = List<Size?>()
+  for patroller in mountain.patrollers {
+    home = patroller.home.map(id => Size(Int(id))) else any_base
+    has_way = to[home].quickest(patroller.junction, patroller.starts) is not none
+    homes.push(if has_way { home } else { none })
+  }
+
+  Travel { links, to, homes }
 }
 
 fn links_of(mountain: Mountain) -> List<Link> {
@@ -64,11 +81,19 @@ fn links_of(mountain: Mountain) -> List<Link> {
   links
 }
 
-// Dijkstra's search, backward from the goal. It keeps a slower way from a junction only if that can
-// be taken later than all of the quicker ones.
-fn approaches(links: [Link], links_into: [List<Size>], goal: Size, since: Time) -> Approaches {
+// Dijkstra's search, backward from the goals. It keeps a slower way from a junction only if that
+// can be taken later than all of the quicker ones.
+fn approaches(
+  links: [Link],
+  links_into: [List<Size>],
+  goals: [JunctionId],
+  since: Time,
+) -> Approaches {
   var found = List.filled(links_into.size, List<Way>()), queue = Heap<(Size, Way)>()
-  queue.push((goal, Way { minutes: 0, leave_by: any_time, first_link: 0 }), is_better)
+  for goal in goals {
+    queue.push((Int(goal), Way { minutes: 0, leave_by: any_time, first_link: 0 }), is_better)
+  }
+
   while queue.pop(is_better) is some((junction, way)) {
     if not adds_to(found[junction], way) { continue }
     found[junction].push(way)
@@ -112,10 +137,9 @@ fn Link.leave_by(self, arrive_by: Int) -> Int {
   if deadline == any_time { any_time } else { deadline - @minutes }
 }
 
-fn Travel.quickest(self, from: JunctionId, to: JunctionId, leaving: Time) -> Way? {
-  all = @to[Int(to)]
-  if leaving > all.last_chance[Int(from)] { return none }
-  for way in all.ways[all.offsets[Int(from)]..all.offsets[Int(from) + 1]] {
+fn Approaches.quickest(self, from: JunctionId, leaving: Time) -> Way? {
+  if leaving > @last_chance[Int(from)] { return none }
+  for way in @ways[@offsets[Int(from)]..@offsets[Int(from) + 1]] {
     if leaving <= way.leave_by { return way }
   }
 
@@ -124,7 +148,7 @@ fn Travel.quickest(self, from: JunctionId, to: JunctionId, leaving: Time) -> Way
 
 // How long the quickest way takes, or none if there's no way at that time.
 pub fn Travel.minutes(self, from: JunctionId, to: JunctionId, leaving: Time) -> Int? {
-  @quickest(from, to, leaving)?.minutes
+  @to[Int(to)].quickest(from, leaving)?.minutes
 }
 
 pub fn Travel.anyone_can_reach(self, patrollers: [Patroller], junction: JunctionId) -> Bool {
@@ -133,14 +157,35 @@ pub fn Travel.anyone_can_reach(self, patrollers: [Patroller], junction: Junction
 
 // The legs of the quickest way, or none if there's no way at that time.
 pub fn Travel.legs(self, from: JunctionId, to: JunctionId, leaving: Time) -> List<Leg>? {
+  @legs_by(@to[Int(to)], from, leaving)
+}
+
+// Whether someone who's there at that time has lost the way home that they started with.
+pub fn Travel.strands(self, who: PatrollerId, junction: JunctionId, time: Time) -> Bool {
+  @homes[Int(who)] is some(home) and time > @to[home].last_chance[Int(junction)]
+}
+
+// How long the quickest way home takes. Someone who never had a way home stays where they are.
+pub fn Travel.minutes_home(self, who: PatrollerId, from: JunctionId, leaving: Time) -> Int? {
+  home = @homes[Int(who)] else return 0
+  @to[home].quickest(from, leaving)?.minutes
+}
+
+// The legs of that way. Like its minutes, they're none for someone who has lost their way home.
+pub fn Travel.legs_home(self, who: PatrollerId, from: JunctionId, leaving: Time) -> List<Leg>? {
+  home = @homes[Int(who)] else return []
+  @legs_by(@to[home], from, leaving)
+}
+
+fn Travel.legs_by(self, ways: Approaches, from: JunctionId, leaving: Time) -> List<Leg>? {
   var legs = List<Leg>(), junction = from, time = leaving
-  while junction != to {
-    link = @links[(try @quickest(junction, to, time)).first_link]
+  loop {
+    way = try ways.quickest(junction, time)
+    if way.minutes == 0 { return legs }
+    link = @links[way.first_link]
     end = time + link.minutes
     legs.push(Leg { action: link.action, from: junction, to: link.to, start: time, end })
     junction = link.to
     time = end
   }
-
-  legs
 }

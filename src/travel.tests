@@ -1,4 +1,6 @@
-import ./helpers { earliest_arrival, mountain_of, random_mountain }
+import ./helpers {
+  earliest_arrival, earliest_home, mountain_of, random_mountain, with_random_bases,
+}
 
 test "takes a slower way once the quick lift can't be ridden to its top" {
   travel = Travel(mountain_of("""
@@ -25,6 +27,25 @@ test "agrees with a plain model, at every time" (seed: u32) {
         expected = earliest_arrival(mountain, from, to, leaving).map(time => time - leaving)
         expect travel.minutes(from, to, leaving) == expected
         expect travel.legs(from, to, leaving).map(legs => legs.sum(leg => leg.end - leg.start))
+          == expected
+      }
+    }
+  }
+}
+
+test "the way home agrees with a plain model, at every time" (seed: u32) {
+  mountain = with_random_bases(random_mountain(seed, max_runs: 8, max_patrollers: 3), seed)
+  travel = Travel(mountain)
+  for who: PatrollerId, patroller in mountain.patrollers {
+    had_way = earliest_home(mountain, patroller, patroller.junction, patroller.starts) is not none
+    for from: JunctionId, _ in mountain.junctions {
+      for leaving in patroller.starts..41 {
+        arrival = earliest_home(mountain, patroller, from, leaving)
+        expected: Int? = if had_way { arrival.map(time => time - leaving) } else { 0 }
+        expect travel.strands(who, from, leaving) == (had_way and arrival is none)
+        expect travel.minutes_home(who, from, leaving) == expected
+        expect travel.legs_home(who, from, leaving)
+            .map(legs => legs.sum(leg => leg.end - leg.start))
           == expected
       }
     }
