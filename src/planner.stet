@@ -18,7 +18,7 @@ pub fn plan_sweep(mountain: Mountain, travel: Travel, effort: search.Effort = 1)
 }
 
 // Patrollers set off as soon as they're free, while the most lifts are running, and do any waiting
-// at the top of their next run.
+// at the top of their next run. After their last, they go home.
 fn route_of(mountain: Mountain, travel: Travel, jobs: [Job], id: PatrollerId) -> Route {
   patroller = mountain.patrollers[id]
   var route = List<Leg>(), junction = patroller.junction, free_at = patroller.starts
@@ -38,5 +38,5 @@ fn route_of(mountain: Mountain, travel: Travel, jobs: [Job], id: PatrollerId) ->
     })
   }
 
-  route
+  route + (travel.legs_home(id, junction, free_at) else panic("no job strands anyone"))
 }

@@ -1,4 +1,5 @@
 import ./helpers { earliest_arrival, mountain_of, random_mountain }
+import ./mountain { RunId }
 
 fn plan_for(mountain: Mountain) -> Plan { plan_sweep(mountain, Travel(mountain)) }
 
@@ -36,6 +37,25 @@ test "a loop and the runs below it are missed, and those above it are cleared" {
 
 test "with no patrollers, every run is missed" {
   expect missed_names("run Only: A -> B, 1 min") == ["Only"]
+}
+
+test "a run is missed sooner than strand someone, but others from its top are still cleared" {
+  lines = """
+    base D
+    run Ridge: A -> B, 10 min
+    run Bowl: B -> C, 6 min
+    run Road: B -> D, 2 min
+    patroller Ana: A, starts 16:00
+    patroller Ben: B, starts 16:00
+    """
+  expect missed_names("{lines}\nlift Chair: C -> D, 5 min, stops 16:21") == []
+  expect missed_names("{lines}\nlift Chair: C -> D, 5 min, stops 16:20") == ["Bowl"]
+}
+
+test "someone who never had a way home still clears runs, and stops after the last" {
+  plan =
+    plan_for(mountain_of("{fork}\nbase F\nclosed run Left\nlift Up: C -> A, 1 min, stops 17:00"))
+  expect plan.routes[0].map(leg => leg.action) == [:clear(RunId(0)), :clear(RunId(1))]
 }
 
 // plan_sweep panics if its routes break a rule, so this tests that too.

@@ -35,8 +35,10 @@ fn headline(plan: Plan) -> Text {
     return "INCOMPLETE: {plan.missed.size} of {open} will NOT be cleared."
   }
 
-  finish =
-    plan.routes.filter_map(route => route.last()?.end).max() else return "COMPLETE: no run is open."
+  finish = plan.routes
+      .filter_map(route => route.last_where(leg => leg.action is :clear(_))?.end)
+      .max()
+    else return "COMPLETE: no run is open."
   "COMPLETE: {open}, all cleared by {clock.show(finish)}."
 }
 

@@ -1,7 +1,7 @@
 // Turns a list of who clears what into times. Given that list, it's never worse to do everything
 // as early as possible, so the search only has to choose the list.
 import ./clock { Time }
-import ./mountain { JunctionId, Mountain, PatrollerId, RunId }
+import ./mountain { JunctionId, Mountain, PatrollerId, Run, RunId }
 import ./travel { Travel }
 
 // A run to clear. In a list of jobs, a run always comes after the runs that feed it, and each
@@ -11,7 +11,8 @@ pub data Job { run: RunId, patroller: PatrollerId? = none, start: Time = 0 }
 // How good a schedule is. Less is better, and each field only settles a tie in those before it.
 pub data Score {
   missed: Int,
-  finish: Time,
+  finish: Time,    // The end of the last clearing.
+  last_leg: Time,  // The end of the last leg, which may be on someone's way home.
   // The sum of the squares of each patroller's minutes on the move. It's least when the work is
   // shared evenly, and when nobody makes a needless trip.
   strain: Int,
@@ -25,28 +26,27 @@ type Progress { junction: JunctionId, free_at: Time, moving: Int = 0 }
 // When a patroller could start a job, and how long it would take them to get there.
 type Offer { patroller: PatrollerId, start: Time, trip: Int }
 
+// Who is to do a job, or why nobody can.
+type Answer = taken(Offer) | out_of_reach | no_way_home
+
 // Returns the jobs with nobody assigned, and those with the longest descent below them first. Runs
-// that are in a loop or out of reach, and those below them, are left out, since no plan clears
-// them.
+// that are in a loop or that nobody can clear, and those below them, are left out, since no plan
+// clears them.
 pub fn first_jobs(mountain: Mountain, travel: Travel) -> List<Job> {
   slopes = mountain.slopes()
   in_loop = mountain.loop_runs().map(id => mountain.runs[id])
-  out_of_reach =
-    mountain.runs.filter(run => not travel.anyone_can_reach(mountain.patrollers, run.top))
+  hopeless = mountain.runs.filter(run => not travel.anyone_can_clear(mountain.patrollers, run))
 
   // allow(slow-guard): this runs once for each plan.
-  is_blocked = slopes.reached((in_loop + out_of_reach).map(run => Int(run.bottom)))
+  is_blocked = slopes.reached((in_loop + hopeless).map(run => Int(run.bottom)))
   runs_from = mountain.runs_from()
 
   var descent = List.filled(mountain.junctions.size, 0), jobs = List<Job>()
   for junction in slopes.strongly_connected_components().order {  // From the bottom up.
-    if is_blocked[junction]
-        or not travel.anyone_can_reach(mountain.patrollers, JunctionId(junction)) {
-      continue
-    }
-
+    if is_blocked[junction] { continue }
     for id in runs_from[junction] {
       run = mountain.runs[id]
+      if not travel.anyone_can_clear(mountain.patrollers, run) { continue }
       descent[junction] = max(descent[junction], run.minutes + descent[Int(run.bottom)])
       jobs.push(Job { run: id })
     }
@@ -58,8 +58,9 @@ pub fn first_jobs(mountain: Mountain, travel: Travel) -> List<Job> {
   })
 }
 
-// Sets each job's start. A job that has no patroller, or whose patroller can't get there, goes to
-// whoever can start it first. It's left with none if nobody can, or if a run above it was missed.
+// Sets each job's start. A job that has no patroller, or whose patroller can't get there or would
+// be stranded by it, goes to whoever can start it first. It's left with none if nobody can, or if a
+// run above it was missed.
 pub fn assign(mountain: Mountain, travel: Travel, edit jobs: [Job]) -> Score {
   var team = mountain.patrollers.map(p => Progress { junction: p.junction, free_at: p.starts })
 
@@ -70,11 +71,13 @@ pub fn assign(mountain: Mountain, travel: Travel, edit jobs: [Job]) -> Score {
 
   for edit job in jobs {
     run = mountain.runs[job.run]
-    offer = best_offer(travel, team, job.patroller, run.top, safe_at[Int(run.top)]) else {
-      // Nothing comes back into reach, so the team needn't be asked about this top again.
+    answer = ask_team(travel, team, job.patroller, run, safe_at[Int(run.top)])
+    :taken(offer) = answer else {
       job.patroller = none
-      safe_at[Int(run.top)] = none
       safe_at[Int(run.bottom)] = none
+
+      // Nothing comes back into reach, so the team needn't be asked about this top again.
+      if answer is :out_of_reach { safe_at[Int(run.top)] = none }
       continue
     }
 
@@ -93,26 +96,40 @@ pub fn assign(mountain: Mountain, travel: Travel, edit jobs: [Job]) -> Score {
     finish = max(finish, end)
   }
 
-  Score { missed, finish, strain: team.sum(progress => progress.moving * progress.moving) }
+  var last_leg = finish, strain = 0
+  for index, progress in team {
+    trip = travel.minutes_home(PatrollerId(index), progress.junction, progress.free_at)
+      else panic("no job strands anyone")
+    if trip > 0 { last_leg = max(last_leg, progress.free_at + trip) }
+    strain += (progress.moving + trip) * (progress.moving + trip)
+  }
+
+  Score { missed, finish, last_leg, strain }
 }
 
-fn best_offer(
+fn ask_team(
   travel: Travel,
   team: [Progress],
   preferred: PatrollerId?,
-  top: JunctionId,
+  run: Run,
   safe_at: Time?,
-) -> Offer? {
-  not_before = try safe_at
-  if preferred is some(id) and offer_of(travel, team, id, top, not_before) is some(offer) {
-    return offer
+) -> Answer {
+  not_before = safe_at else return :out_of_reach
+  if preferred is some(id)
+      and offer_of(travel, team, id, run.top, not_before) is some(offer)
+      and not travel.strands(id, run.bottom, offer.start + run.minutes) {
+    return :taken(offer)
   }
 
-  var best: Offer? = none
+  var best = Answer.out_of_reach
   for index in 0..team.size {
-    offer = offer_of(travel, team, PatrollerId(index), top, not_before) else continue
-    if best is some(rival) and (rival.start, rival.trip) <= (offer.start, offer.trip) { continue }
-    best = offer
+    offer = offer_of(travel, team, PatrollerId(index), run.top, not_before) else continue
+    if best is :taken(rival) and (rival.start, rival.trip) <= (offer.start, offer.trip) { continue }
+    if not travel.strands(offer.patroller, run.bottom, offer.start + run.minutes) {
+      best = :taken(offer)
+    } else if best is :out_of_reach {
+      best = :no_way_home
+    }
   }
 
   best

@@ -33,6 +33,9 @@ const cooling = 0.05
 // What a missed run costs, in the same units.
 const miss_cost = 6.0
 
+// What a minute until the last leg ends is worth, as a share of one until the last clearing does.
+const home_weight = 0.2
+
 // How many more rounds to spend on runs that are missed, though someone can reach them.
 const max_escaping_rounds = 5
 
@@ -123,14 +126,20 @@ fn anneal(
 // A score as one number, in minutes, to steer by. The best candidate is still chosen by its score.
 fn cost(mountain: Mountain, score: Score, run_minutes: F64) -> F64 {
   typical_work = (F64(score.strain) / F64(mountain.patrollers.size)).sqrt()
-  miss_cost * run_minutes * F64(score.missed) + F64(score.finish) + typical_work
+  going_home = home_weight * F64(score.last_leg - score.finish)
+  miss_cost * run_minutes * F64(score.missed) + F64(score.finish) + going_home + typical_work
 }
 
 // Time that's saved by missing more runs than the best plan does is no saving. If it counted, a
 // search would drop a faraway run, and spend its steps polishing plans that can't be chosen.
 fn without_false_savings(score: Score, best: Score) -> Score {
   if score.missed <= best.missed { return score }
-  Score { ..score, finish: max(score.finish, best.finish), strain: max(score.strain, best.strain) }
+  Score {
+    ..score,
+    finish: max(score.finish, best.finish),
+    last_leg: max(score.last_leg, best.last_leg),
+    strain: max(score.strain, best.strain),
+  }
 }
 
 // Makes neighbors in the list neighbors in time, so that a nearby change is a plausible one.

@@ -1,27 +1,50 @@
-import ./helpers { earliest_arrival, mountain_of, random_mountain }
+import ./helpers {
+  earliest_arrival, earliest_home, mountain_of, random_mountain, with_random_bases,
+}
 import ./mountain { JunctionId, RunId }
 import ./plan { Plan }
 import ./planner
 
 fn plan_for(mountain: Mountain) -> Plan { planner.plan_sweep(mountain, Travel(mountain)) }
 
-// The runs missed, the finish, and the sum of the squares of each patroller's minutes on the move.
-type Outcome = (Int, Int, Int)
+// The runs missed, the end of the last clearing, the end of the last leg, and the sum of the
+// squares of each patroller's minutes on the move.
+type Outcome = (Int, Int, Int, Int)
 
 fn outcome_of(plan: Plan) -> Outcome {
-  finish = plan.routes.filter_map(route => route.last()?.end).max() else 0
-  (plan.missed.size, finish, plan.routes.sum(route => route.sum(leg => leg.end - leg.start).pow(2)))
+  legs = plan.routes.join([])
+  (
+    plan.missed.size,
+    legs.filter(leg => leg.action is :clear(_)).map(leg => leg.end).max() else 0,
+    legs.map(leg => leg.end).max() else 0,
+    plan.routes.sum(route => route.sum(leg => leg.end - leg.start).pow(2)),
+  )
 }
 
 type Person { junction: JunctionId, free_at: Int, moving: Int }
 
+// The outcome if everyone goes home now, or none if someone who had a way home has lost it.
+fn final_outcome(mountain: Mountain, people: [Person], cleared: Map<Int, Int>) -> Outcome? {
+  finish = cleared.values().max() else 0
+  var last_leg = finish, strain = 0
+  for who, person in people {
+    patroller = mountain.patrollers[who]
+    var trip = 0
+    if earliest_home(mountain, patroller, patroller.junction, patroller.starts) is not none {
+      trip =
+        (try earliest_home(mountain, patroller, person.junction, person.free_at)) - person.free_at
+    }
+
+    if trip > 0 { last_leg = max(last_leg, person.free_at + trip) }
+    strain += (person.moving + trip).pow(2)
+  }
+
+  (mountain.runs.size - cleared.size, finish, last_leg, strain)
+}
+
 // A slow model: tries every choice of who clears which run next. `cleared` has each run's end.
-fn best_outcome(mountain: Mountain, people: List<Person>, cleared: Map<Int, Int>) -> Outcome {
-  var best: Outcome = (
-    mountain.runs.size - cleared.size,
-    cleared.values().max() else 0,
-    people.sum(person => person.moving.pow(2)),
-  )
+fn best_outcome(mountain: Mountain, people: List<Person>, cleared: Map<Int, Int>) -> Outcome? {
+  var best = try final_outcome(mountain, people, cleared)
   for index, run in mountain.runs {
     if cleared.has(index) { continue }
     safe_at = feeders_end(mountain, cleared, run.top) else continue
@@ -32,7 +55,7 @@ fn best_outcome(mountain: Mountain, people: List<Person>, cleared: Map<Int, Int>
       var next_people = copy people, next_cleared = copy cleared
       next_people[who] = Person { junction: run.bottom, free_at: end, moving }
       next_cleared[index] = end
-      best = min(best, best_outcome(mountain, next_people, next_cleared))
+      best = min(best, best_outcome(mountain, next_people, next_cleared) else continue)
     }
   }
 
@@ -48,13 +71,25 @@ fn feeders_end(mountain: Mountain, cleared: Map<Int, Int>, junction: JunctionId)
   latest
 }
 
+fn best_possible(mountain: Mountain) -> Outcome {
+  people =
+    mountain.patrollers.map(p => Person { junction: p.junction, free_at: p.starts, moving: 0 })
+  best_outcome(mountain, people, Map()) else panic("nobody has lost their way home at the start")
+}
+
 test "on small mountains, finds a plan that's as good as any" {
   set_time_limit(120s)
   for seed in 0..300 {
     mountain = random_mountain(seed, max_runs: 5, max_patrollers: 3)
-    people =
-      mountain.patrollers.map(p => Person { junction: p.junction, free_at: p.starts, moving: 0 })
-    expect (seed, outcome_of(plan_for(mountain))) == (seed, best_outcome(mountain, people, Map()))
+    expect (seed, outcome_of(plan_for(mountain))) == (seed, best_possible(mountain))
+  }
+}
+
+test "on small mountains with bases, finds a plan that's as good as any" {
+  set_time_limit(120s)
+  for seed in 0..300 {
+    mountain = with_random_bases(random_mountain(seed, max_runs: 5, max_patrollers: 3), seed)
+    expect (seed, outcome_of(plan_for(mountain))) == (seed, best_possible(mountain))
   }
 }
 
@@ -92,7 +127,7 @@ test "shares the work when that doesn't delay the finish" {
 
 // On a small mountain the search finds the best plan however it's steered, so the tests above can't
 // see this. test/resorts.py checks what it does for larger ones.
-test "the search is steered away from a miss, a later finish and uneven work" (
+test "the search is steered away from a miss, a later finish, a later way home and uneven work" (
   finish: u16,
   minutes: u8,
 ) {
@@ -100,10 +135,11 @@ test "the search is steered away from a miss, a later finish and uneven work" (
     "run X: A -> B, 5 min\npatroller Ana: A, starts 16:00\npatroller Ben: A, starts 16:00"
   )
   each_moves = Int(minutes) + 1
-  score = Score { missed: 0, finish, strain: 2 * each_moves.pow(2) }
+  score = Score { missed: 0, finish, last_leg: Int(finish) + 1, strain: 2 * each_moves.pow(2) }
   worse = each(
     Score { ..score, missed: 1 },
     Score { ..score, finish: score.finish + 1 },
+    Score { ..score, last_leg: score.last_leg + 1 },
     Score { ..score, strain: (each_moves - 1).pow(2) + (each_moves + 1).pow(2) },
   )
   expect cost(mountain, score, 5.0) < cost(mountain, worse, 5.0)

@@ -1,7 +1,7 @@
 // The quickest way between two junctions. It depends on when you leave, since lifts stop, but
 // nothing ever opens, so it never pays to wait on the way.
 import ./clock { Time }
-import ./mountain { JunctionId, LiftId, Mountain, Patroller, PatrollerId, RunId }
+import ./mountain { JunctionId, LiftId, Mountain, Patroller, PatrollerId, Run, RunId }
 import ./plan { Action, Leg }
 
 // The `leave_by` of a way that has no lifts.
@@ -153,6 +153,17 @@ pub fn Travel.minutes(self, from: JunctionId, to: JunctionId, leaving: Time) -> 
 
 pub fn Travel.anyone_can_reach(self, patrollers: [Patroller], junction: JunctionId) -> Bool {
   patrollers.any(patroller => @minutes(patroller.junction, junction, patroller.starts) is not none)
+}
+
+// Whether anyone could go straight to the run and clear it at once, without losing their way home.
+pub fn Travel.anyone_can_clear(self, patrollers: [Patroller], run: Run) -> Bool {
+  for index, patroller in patrollers {
+    trip = @minutes(patroller.junction, run.top, patroller.starts) else continue
+    end = patroller.starts + trip + run.minutes
+    if not @strands(PatrollerId(index), run.bottom, end) { return true }
+  }
+
+  false
 }
 
 // The legs of the quickest way, or none if there's no way at that time.
