@@ -12,12 +12,15 @@ import ./travel { Travel }
 // Plans ski patrollers' closing routes. The files are read as one, and have lines like these:
 //
 //     junction Summit
+//     base Village
 //     run Upper Ridge: Summit -> Midway, 6 min
 //     lift Summit Chair: Midway -> Summit, 8 min, stops 16:30
 //     patroller Ana: Summit, starts 16:00
+//     patroller Ben: Summit, starts 16:00, home Village
 //     closed run Upper Ridge
 //
-// Exits with 0 if every open run is cleared, 1 if the plan is incomplete, and 2 for bad input.
+// Exits with 0 if the plan is complete, 1 if a run is missed or someone can't get home, and 2 for
+// bad input.
 data Options {
   files: Files,
   effort: search.Effort = 1,  // search N times as long

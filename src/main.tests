@@ -98,3 +98,148 @@ test "a plan that can't be printed exits with 3" with scenarios {
     expect process.wait_for_exit(1m) == 3
   })
 }
+
+fn expect_result(mountain: Str, today: Str, expected: CommandResult) {
+  files: List<(Str, [u8])> = [("mountain.txt", mountain), ("today.txt", today)]
+  scenarios.run(main, autostart: false, files: files, () => {
+    expect run_command("mountain.txt today.txt") == expected
+  })
+}
+
+const back_bowl = """
+  junction Summit
+  junction Bowl
+  junction Midway
+  junction Village
+  base Village
+  run Sun Bowl: Summit -> Bowl, 6 min
+  run Headwall: Summit -> Midway, 4 min
+  run Main Street: Midway -> Village, 5 min
+  lift Bowl Chair: Bowl -> Summit, 9 min, stops 16:15
+  lift Gondola: Village -> Summit, 3 min, stops 17:00
+  """
+
+test "the bowl is cleared first, while its lift can still bring someone out" with scenarios {
+  today = "patroller Ana: Summit, starts 16:00"
+  stdout = """
+    COMPLETE: 3 open runs, all cleared by 16:24.
+    Everyone is home by 16:24.
+
+    Ana: clears 3 runs, 24 min on the move, ends at Village
+      16:00-16:06  CLEAR  Sun Bowl     Summit -> Bowl
+      16:06-16:15  ride   Bowl Chair   Bowl -> Summit     stops 16:15
+      16:15-16:19  CLEAR  Headwall     Summit -> Midway
+      16:19-16:24  CLEAR  Main Street  Midway -> Village
+
+    """
+  expect_result(back_bowl, today, CommandResult { stdout })
+}
+
+const two_bases = """
+  junction Summit
+  junction Midway
+  junction Village
+  junction East Base
+  base Village
+  base East Base
+  run Headwall: Summit -> Midway, 4 min
+  run Main Street: Midway -> Village, 5 min
+  run East Road: Midway -> East Base, 7 min
+  lift Shuttle: Village -> East Base, 10 min, stops 18:00
+  """
+
+test "everyone goes home, even with no run to clear" with scenarios {
+  today = """
+    patroller Ana: Summit, starts 16:00, home East Base
+    patroller Ben: Midway, starts 16:30
+    patroller Chloe: Village, starts 17:00
+    closed run East Road
+    """
+  stdout = """
+    COMPLETE: 2 open runs, all cleared by 16:09.
+    Everyone is home by 16:35.
+
+    Ana: clears 2 runs, 19 min on the move, ends at East Base
+      16:00-16:04  CLEAR  Headwall     Summit -> Midway
+      16:04-16:09  CLEAR  Main Street  Midway -> Village
+      16:09-16:19  ride   Shuttle      Village -> East Base  stops 18:00
+
+    Ben: clears 0 runs, 5 min on the move, ends at Village
+      16:30-16:35  ski  Main Street  Midway -> Village  travel only
+
+    Chloe: at Village, with no run to clear
+
+    """
+  expect_result(two_bases, today, CommandResult { stdout })
+}
+
+test "a bad base or home is refused, with its file and line" with scenarios {
+  (today, mistake) = each(
+    ("patroller Ana: Summit, starts 16:00, home Midway", `1: there's no base named "Midway"`),
+    ("patroller Ana: Summit, starts 16:00\nbase Vilage", `2: there's no junction named "Vilage"`),
+  )
+  expect_result(two_bases, today, refusal("sweep: today.txt:{mistake}\n"))
+}
+
+test "runs are shared out so that everyone is home soonest" with scenarios {
+  mountain = """
+    junction Summit
+    junction Village
+    junction East Base
+    base Village
+    base East Base
+    run Main Street: Summit -> Village, 5 min
+    run East Road: Summit -> East Base, 7 min
+    lift Shuttle Out: Village -> East Base, 10 min, stops 18:00
+    lift Shuttle Back: East Base -> Village, 10 min, stops 18:00
+    """
+  today = """
+    patroller Ana: Summit, starts 16:00, home East Base
+    patroller Ben: Summit, starts 16:00, home Village
+    """
+  stdout = """
+    COMPLETE: 2 open runs, all cleared by 16:07.
+    Everyone is home by 16:07.
+
+    Ana: clears 1 run, 7 min on the move, ends at East Base
+      16:00-16:07  CLEAR  East Road  Summit -> East Base
+
+    Ben: clears 1 run, 5 min on the move, ends at Village
+      16:00-16:05  CLEAR  Main Street  Summit -> Village
+
+    """
+  expect_result(mountain, today, CommandResult { stdout })
+}
+
+test "those with no way home are named, and the code is 1" with scenarios {
+  mountain = """
+    junction Summit
+    junction Bowl Top
+    junction Bowl
+    junction Village
+    base Village
+    run Headwall: Summit -> Village, 8 min
+    run Sun Bowl: Bowl Top -> Bowl, 6 min
+    lift Bowl Chair: Bowl -> Summit, 9 min, stops 16:30
+    """
+  today = """
+    patroller Ana: Bowl Top, starts 16:00
+    patroller Ben: Summit, starts 16:00
+    patroller Chloe: Bowl, starts 16:00
+    closed lift Bowl Chair
+    """
+  stdout = """
+    INCOMPLETE: no run is missed, but not everyone can get home.
+    NO WAY HOME: Ana at Bowl, Chloe at Bowl.
+
+    Ana: clears 1 run, 6 min on the move, ends at Bowl
+      16:00-16:06  CLEAR  Sun Bowl  Bowl Top -> Bowl
+
+    Ben: clears 1 run, 8 min on the move, ends at Village
+      16:00-16:08  CLEAR  Headwall  Summit -> Village
+
+    Chloe: at Bowl, with no run to clear
+
+    """
+  expect_result(mountain, today, CommandResult { exit_code: 1, stdout })
+}

@@ -23,6 +23,10 @@ pub data Mountain {
   patrollers: List<Patroller> = [],
 }
 
+pub fn Mountain.is_home(self, patroller: Patroller, junction: JunctionId) -> Bool {
+  if patroller.home is some(home) { junction == home } else { @bases.has(junction) }
+}
+
 // The runs that begin at each junction.
 pub fn Mountain.runs_from(self) -> List<List<RunId>> {
   var runs = List.filled(@junctions.size, List<RunId>())

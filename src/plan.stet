@@ -1,7 +1,7 @@
 // A plan, and the rules that it has to keep. The search only proposes routes. They become a Plan,
 // which is all that can be printed, by passing the check here.
 import ./clock { Time }
-import ./mountain { JunctionId, LiftId, Mountain, Patroller, RunId }
+import ./mountain { JunctionId, LiftId, Mountain, Patroller, PatrollerId, RunId }
 
 // To `ski` a run is only to travel down it.
 pub type Action = clear(RunId) | ski(RunId) | ride(LiftId)
@@ -13,12 +13,14 @@ pub type Plan {
   pub readonly mountain: Mountain,
   pub readonly routes: List<Route>,  // One for each patroller, in the same order.
   pub readonly missed: List<RunId>,
+  pub readonly stranded: List<PatrollerId>,  // Those who don't get home, if there's a base.
 }
   claim can_be_followed(@mountain, @routes)
   claim lifts_are_running(@mountain, @routes)
   claim feeders_come_first(@mountain, @routes)
   claim none_is_cleared_twice(@mountain, @routes)
   claim lists_missed_runs(@mountain, @routes, @missed)
+  claim lists_stranded(@mountain, @routes, @stranded)
 
 // The rules, as they're stated for the proofs.
 
@@ -109,6 +111,32 @@ spec fn lists_missed_runs(mountain: Mountain, routes: [Route], missed: [RunId]) 
     and every i in 1..missed.size { Int(missed[i - 1]) < Int(missed[i]) }  // So none is repeated.
 }
 
+spec fn destination(patroller: Patroller, route: [Leg]) -> JunctionId {
+  if route.size == 0 { patroller.junction } else { route[route.size - 1].to }
+}
+
+spec fn ends_at_home(mountain: Mountain, patroller: Patroller, route: [Leg]) -> Bool {
+  end = destination(patroller, route)
+  patroller.home == end or (patroller.home is none and any base in mountain.bases { base == end })
+}
+
+spec fn is_stranded(mountain: Mountain, routes: [Route], who: Int) -> Bool {
+  mountain.bases.size > 0
+    and mountain.patrollers.get(who) is some(patroller)
+    and routes.get(who) is some(route)
+    and not ends_at_home(mountain, patroller, route)
+}
+
+spec fn lists_stranded(mountain: Mountain, routes: [Route], stranded: [PatrollerId]) -> Bool {
+  (every id in stranded { is_stranded(mountain, routes, Int(id)) })
+    and every who in 0..routes.size {
+      if is_stranded(mountain, routes, who) {
+        any id in stranded { Int(id) == who }
+      }
+    }
+    and every i in 1..stranded.size { Int(stranded[i - 1]) < Int(stranded[i]) }
+}
+
 // A way down that a skier could take: each run begins where the one before it ends.
 spec fn is_descent(mountain: Mountain, descent: [Size]) -> Bool {
   (every run in descent { run < mountain.runs.size }) and every i in 1..descent.size {
@@ -150,13 +178,22 @@ pub fn Plan.checked(mountain: Mountain, routes: [Route]) -> Plan? {
   }
 
   if not check_order(mountain, routes) or not check_repeats(mountain, routes) { return none }
-  Plan { mountain, routes, missed: find_missed(mountain, routes) }
+  stranded = find_stranded(mountain, routes)
+  Plan { mountain, routes, missed: find_missed(mountain, routes), stranded }
 }
 
 pub fn Plan.is_complete(self) -> Bool {
-  claim result == every run in 0..@mountain.runs.size { is_cleared(@routes, run) }
+  claim result
+    == ((every run in 0..@mountain.runs.size { is_cleared(@routes, run) })
+      and every who in 0..@routes.size { not is_stranded(@mountain, @routes, who) })
 
-  @missed.is_empty()
+  @missed.is_empty() and @stranded.is_empty()
+}
+
+pub fn end_of(patroller: Patroller, route: [Leg]) -> JunctionId {
+  claim result == destination(patroller, route)
+
+  route.last()?.to else patroller.junction
 }
 
 fn check_route(mountain: Mountain, patroller: Patroller, route: [Leg]) -> Bool {
@@ -253,4 +290,17 @@ fn find_missed(mountain: Mountain, routes: [Route]) -> List<RunId> {
   }
 
   missed
+}
+
+fn find_stranded(mountain: Mountain, routes: [Route]) -> List<PatrollerId> {
+  require routes.size == mountain.patrollers.size
+  claim lists_stranded(mountain, routes, result)
+
+  if mountain.bases.is_empty() { return [] }
+  var stranded = List<PatrollerId>()
+  for id: PatrollerId, patroller in mountain.patrollers {
+    if not mountain.is_home(patroller, end_of(patroller, routes[Int(id)])) { stranded.push(id) }
+  }
+
+  stranded
 }

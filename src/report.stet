@@ -1,8 +1,8 @@
 // Writes a plan out for the patrol leader.
 import unicode
 import ./clock { Time }
-import ./mountain { JunctionId }
-import ./plan { Leg, Plan }
+import ./mountain { JunctionId, PatrollerId }
+import ./plan { Leg, Plan, end_of }
 import ./travel { Travel }
 
 pub spec fn gives_verdict(text: [u8], plan: Plan) -> Bool {
@@ -20,8 +20,8 @@ spec fn has_line_for(text: [u8], name: [u8]) -> Bool {
 pub fn render(plan: Plan, travel: Travel) -> Text {
   claim gives_verdict(result, plan) and names_missed_runs(result, plan)
 
-  var text = headline(plan) + "\n"
-  if not plan.is_complete() { text += missed_section(plan, travel) }
+  var text = headline(plan) + "\n" + home_line(plan)
+  if not plan.missed.is_empty() { text += missed_section(plan, travel) }
 
   for who in 0..plan.routes.size { text += "\n" + route_section(plan, who) }
   text
@@ -31,8 +31,12 @@ fn headline(plan: Plan) -> Text {
   claim gives_verdict(result, plan)
 
   open = plan.mountain.runs.size.with_noun("open run", "open runs")
-  if not plan.is_complete() {
+  if not plan.missed.is_empty() {
     return "INCOMPLETE: {plan.missed.size} of {open} will NOT be cleared."
+  }
+
+  if not plan.stranded.is_empty() {
+    return "INCOMPLETE: no run is missed, but not everyone can get home."
   }
 
   finish = plan.routes
@@ -40,6 +44,22 @@ fn headline(plan: Plan) -> Text {
       .max()
     else return "COMPLETE: no run is open."
   "COMPLETE: {open}, all cleared by {clock.show(finish)}."
+}
+
+// The second line, which is empty if there's no base or nothing to say.
+fn home_line(plan: Plan) -> Text {
+  if plan.mountain.bases.is_empty() { return "" }
+  if not plan.stranded.is_empty() {
+    return "NO WAY HOME: {plan.stranded.map(id => whereabouts(plan, id)).join(", ")}.\n"
+  }
+
+  last_leg = plan.routes.filter_map(route => route.last()?.end).max() else return ""
+  "Everyone is home by {clock.show(last_leg)}.\n"
+}
+
+fn whereabouts(plan: Plan, id: PatrollerId) -> Text {
+  patroller = plan.mountain.patrollers[id]
+  "{patroller.name} at {plan.mountain.junctions[end_of(patroller, plan.routes[Int(id)])]}"
 }
 
 fn missed_section(plan: Plan, travel: Travel) -> Text {

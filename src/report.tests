@@ -120,6 +120,20 @@ test "names every missed run, however many there are" {
 
 expect report_on(mountain_of("run X: A -> B, 1 min\nclosed run X")) == "COMPLETE: no run is open.\n"
 
+test "the second line is there even if no run is open, unless nobody moves" {
+  closed = "base B\nrun X: A -> B, 1 min\nclosed run X\nlift Tow: C -> B, 4 min, stops 16:04"
+  (team, expected) = each(
+    ("", "COMPLETE: no run is open.\n"),
+    ("patroller Al: B, starts 16:00", "COMPLETE: no run is open.\n\nAl: at B"),
+    ("patroller Al: C, starts 16:00", "COMPLETE: no run is open.\nEveryone is home by 16:04.\n\n"),
+    (
+      "patroller Al: C, starts 16:01",
+      "INCOMPLETE: no run is missed, but not everyone can get home.\nNO WAY HOME: Al at C.\n\nAl: ",
+    ),
+  )
+  expect report_on(mountain_of("{closed}\n{team}")).starts_with(expected)
+}
+
 test "each open run is printed once, as cleared or as missed" (seed: u32) {
   set_time_limit(120s)
   mountain = random_mountain(seed, max_runs: 8, max_patrollers: 3)
