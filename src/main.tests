@@ -243,3 +243,54 @@ test "those with no way home are named, and the code is 1" with scenarios {
     """
   expect_result(mountain, today, CommandResult { exit_code: 1, stdout })
 }
+
+test "a run that would strand anyone who cleared it is missed" with scenarios {
+  today = "patroller Ana: Summit, starts 16:00"
+  stdout = """
+    INCOMPLETE: 1 of 3 open runs will NOT be cleared.
+    Everyone is home by 16:09.
+
+    Runs missed
+      Sun Bowl: nobody could get home from Bowl after clearing it
+
+    Ana: clears 2 runs, 9 min on the move, ends at Village
+      16:00-16:04  CLEAR  Headwall     Summit -> Midway
+      16:04-16:09  CLEAR  Main Street  Midway -> Village
+
+    """
+  expect_result(back_bowl.replace("16:15", "16:14"), today, CommandResult { exit_code: 1, stdout })
+}
+
+test "a run is missed if waiting for its feeder would strand someone" with scenarios {
+  mountain = """
+    junction Summit
+    junction Gate
+    junction Bowl
+    junction Village
+    base Village
+    run Skyline: Summit -> Gate, 10 min
+    run Sun Bowl: Gate -> Bowl, 6 min
+    lift Bowl Chair: Bowl -> Village, 5 min, stops 16:20
+    lift Gate Tow: Gate -> Village, 4 min, stops 17:00
+    """
+  today = """
+    patroller Ana: Summit, starts 16:00
+    patroller Ben: Gate, starts 16:00
+    """
+  stdout = """
+    INCOMPLETE: 1 of 2 open runs will NOT be cleared.
+    Everyone is home by 16:14.
+
+    Runs missed
+      Sun Bowl: no way was found to clear it and get home without missing another run
+
+    Ana: clears 1 run, 14 min on the move, ends at Village
+      16:00-16:10  CLEAR  Skyline   Summit -> Gate
+      16:10-16:14  ride   Gate Tow  Gate -> Village  stops 17:00
+
+    Ben: clears 0 runs, 4 min on the move, ends at Village
+      16:00-16:04  ride  Gate Tow  Gate -> Village  stops 17:00
+
+    """
+  expect_result(mountain, today, CommandResult { exit_code: 1, stdout })
+}

@@ -1,7 +1,7 @@
 // Writes a plan out for the patrol leader.
 import unicode
 import ./clock { Time }
-import ./mountain { JunctionId, PatrollerId }
+import ./mountain { JunctionId, PatrollerId, Run }
 import ./plan { Leg, Plan, end_of }
 import ./travel { Travel }
 
@@ -74,7 +74,7 @@ fn missed_section(plan: Plan, travel: Travel) -> Text {
     reason = if in_loop.has(id) {
       "it's in a loop of runs that feed each other, so none can go first"
     } else {
-      why_missed(plan, travel, run.top)
+      why_missed(plan, travel, run)
     }
 
     text += "\n  {run.name}: {reason}"
@@ -83,19 +83,27 @@ fn missed_section(plan: Plan, travel: Travel) -> Text {
   text + "\n"
 }
 
-// Why a run that begins at `top`, and isn't in a loop, was missed.
-fn why_missed(plan: Plan, travel: Travel, top: JunctionId) -> Text {
+// Why a run that isn't in a loop was missed.
+fn why_missed(plan: Plan, travel: Travel, run: Run) -> Text {
   mountain = plan.mountain
-  if plan.missed.first_where(id => mountain.runs[id].bottom == top) is some(feeder) {
+  if plan.missed.first_where(id => mountain.runs[id].bottom == run.top) is some(feeder) {
     return "it's fed by {mountain.runs[feeder].name}, which is missed"
   }
 
-  place = mountain.junctions[top]
-  if not travel.anyone_can_reach(mountain.patrollers, top) {
+  place = mountain.junctions[run.top]
+  if not travel.anyone_can_reach(mountain.patrollers, run.top) {
     return "nobody can get to {place} by open runs and running lifts"
   }
 
-  "no way was found to get anyone to {place} without missing another run"
+  if mountain.bases.is_empty() {
+    return "no way was found to get anyone to {place} without missing another run"
+  }
+
+  if not travel.anyone_can_clear(mountain.patrollers, run) {
+    return "nobody could get home from {mountain.junctions[run.bottom]} after clearing it"
+  }
+
+  "no way was found to clear it and get home without missing another run"
 }
 
 fn route_section(plan: Plan, who: Size) -> Text {

@@ -110,6 +110,40 @@ test "says why each run is missed" {
       """
 }
 
+test "with a base, the reasons about a loop, a feeder and a top out of reach still come first" {
+  text = report_on(mountain_of("""
+    base F
+    run Bowl: A -> B, 5 min
+    run Exit: B -> C, 5 min
+    run Circle: F -> F, 5 min
+    run Drop: F -> E, 5 min
+    patroller Ana: F, starts 16:00
+    """))
+  expect text.lines()[3..7] == [
+    "  Bowl: nobody can get to A by open runs and running lifts",
+    "  Exit: it's fed by Bowl, which is missed",
+    "  Circle: it's in a loop of runs that feed each other, so none can go first",
+    "  Drop: it's fed by Circle, which is missed",
+  ]
+}
+
+test "someone who never had a way home can't lose it, so they could have cleared the run" {
+  text = report_on(mountain_of("""
+    base F
+    run Left: A -> B, 5 min
+    run Right: A -> C, 6 min
+    patroller Ana: A, starts 16:00
+    """))
+  expect text.starts_with("""
+    INCOMPLETE: 1 of 2 open runs will NOT be cleared.
+    NO WAY HOME: Ana at B.
+
+    Runs missed
+      Right: no way was found to clear it and get home without missing another run
+
+    """)
+}
+
 test "names every missed run, however many there are" {
   names = List.filled_by(500, index => "R{index}")
   text = report_on(mountain_of(names.map(name => "run {name}: A -> B, 1 min").join("\n")))
