@@ -1,7 +1,9 @@
 // A plan, and the rules that it has to keep. The search only proposes routes. They become a Plan,
 // which is all that can be printed, by passing the check here.
+part reach
+
 import ./clock { Time }
-import ./mountain { JunctionId, LiftId, Mountain, Patroller, PatrollerId, RunId }
+import ./mountain { JunctionId, Lift, LiftId, Mountain, Patroller, PatrollerId, Run, RunId }
 
 // To `ski` a run is only to travel down it.
 pub type Action = clear(RunId) | ski(RunId) | ride(LiftId)
@@ -19,6 +21,7 @@ pub type Plan {
   claim lifts_are_running(@mountain, @routes)
   claim feeders_come_first(@mountain, @routes)
   claim none_is_cleared_twice(@mountain, @routes)
+  claim nobody_loses_their_way_home(@mountain, @routes)
   claim lists_missed_runs(@mountain, @routes, @missed)
   claim lists_stranded(@mountain, @routes, @stranded)
 
@@ -120,6 +123,26 @@ spec fn ends_at_home(mountain: Mountain, patroller: Patroller, route: [Leg]) -> 
   patroller.home == end or (patroller.home is none and any base in mountain.bases { base == end })
 }
 
+spec fn is_possible(mountain: Mountain, patroller: Patroller, way: [Leg]) -> Bool {
+  is_unbroken(patroller, way)
+    and every leg in way { is_on_map(mountain, leg) and beats_the_stop(mountain, leg) }
+}
+
+spec data Journey { legs: [Leg] }
+
+// Any legs at all count here, so this doesn't depend on how the program finds its ways.
+spec fn has_way_home(mountain: Mountain, patroller: Patroller) -> Bool {
+  any way: Journey {
+    is_possible(mountain, patroller, way.legs) and ends_at_home(mountain, patroller, way.legs)
+  }
+}
+
+spec fn nobody_loses_their_way_home(mountain: Mountain, routes: [Route]) -> Bool {
+  every who, patroller in mountain.patrollers {
+    if is_stranded(mountain, routes, who) { not has_way_home(mountain, patroller) }
+  }
+}
+
 spec fn is_stranded(mountain: Mountain, routes: [Route], who: Int) -> Bool {
   mountain.bases.size > 0
     and mountain.patrollers.get(who) is some(patroller)
@@ -169,7 +192,8 @@ pub fn Plan.checked(mountain: Mountain, routes: [Route]) -> Plan? {
     == (can_be_followed(mountain, routes)
       and lifts_are_running(mountain, routes)
       and feeders_come_first(mountain, routes)
-      and none_is_cleared_twice(mountain, routes))
+      and none_is_cleared_twice(mountain, routes)
+      and nobody_loses_their_way_home(mountain, routes))
   claim if result is some(plan) { plan.mountain == mountain and plan.routes == routes }
 
   if routes.size != mountain.patrollers.size { return none }
@@ -179,6 +203,7 @@ pub fn Plan.checked(mountain: Mountain, routes: [Route]) -> Plan? {
 
   if not check_order(mountain, routes) or not check_repeats(mountain, routes) { return none }
   stranded = find_stranded(mountain, routes)
+  if stranded.any(id => can_get_home(mountain, mountain.patrollers[id])) { return none }
   Plan { mountain, routes, missed: find_missed(mountain, routes), stranded }
 }
 

@@ -64,3 +64,29 @@ test "a route that can't be followed is refused" {
   expect verdict([clear_left, leg_of(:ski(lower), 1, 2, 4, 7)], []) is none  // Two legs at once.
   expect Plan.checked(fork("01:00"), [[clear_left]]) is none  // Ben has no route.
 }
+
+test "routes are refused if they leave someone out who could have got home" {
+  (stops, home, is_refused) = each(
+    ("00:10", "", true),
+    ("00:09", "", false),
+    ("00:10", ", home C", true),
+    ("00:10", ", home D", false),
+  )
+  mountain = mountain_of("""
+    base C
+    base D
+    run Left: A -> B, 4 min
+    lift Out: B -> C, 5 min, stops {stops}
+    patroller Ana: A, starts 00:01{home}
+    """)
+  route: Route = each([], [clear_left])
+  expected: List<PatrollerId>? = if is_refused { none } else { [PatrollerId(0)] }
+  expect Plan.checked(mountain, [route])?.stranded == expected
+}
+
+test "someone whose home is named isn't home at another base" {
+  lines = "base B\nbase C\nrun Left: A -> B, 4 min\nrun Lower: B -> C, 3 min\n"
+    + "patroller Ana: A, starts 00:01"
+  expect Plan.checked(mountain_of(lines), [[clear_left]])?.stranded == []
+  expect Plan.checked(mountain_of("{lines}, home C"), [[clear_left]]) is none
+}
