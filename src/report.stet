@@ -17,8 +17,13 @@ spec fn has_line_for(text: [u8], name: [u8]) -> Bool {
   text.contains("\n  ".bytes + name + ": ".bytes)
 }
 
+pub spec fn names_stranded(text: [u8], plan: Plan) -> Bool {
+  every id in plan.stranded { text.contains(whereabouts(plan, id)) }
+}
+
 pub fn render(plan: Plan, travel: Travel) -> Text {
   claim gives_verdict(result, plan) and names_missed_runs(result, plan)
+  claim names_stranded(result, plan)
 
   var text = headline(plan) + "\n" + home_line(plan)
   if not plan.missed.is_empty() { text += missed_section(plan, travel) }
@@ -48,9 +53,19 @@ fn headline(plan: Plan) -> Text {
 
 // The second line, which is empty if there's no base or nothing to say.
 fn home_line(plan: Plan) -> Text {
+  claim names_stranded(result, plan)
+
   if plan.mountain.bases.is_empty() { return "" }
   if not plan.stranded.is_empty() {
-    return "NO WAY HOME: {plan.stranded.map(id => whereabouts(plan, id)).join(", ")}.\n"
+    var line = "NO WAY HOME: "
+    for at, id in plan.stranded {
+      invariant every done in plan.stranded[..at] { line.contains(whereabouts(plan, done)) }
+
+      if at > 0 { line += ", " }
+      line += whereabouts(plan, id)
+    }
+
+    return line + ".\n"
   }
 
   last_leg = plan.routes.filter_map(route => route.last()?.end).max() else return ""
@@ -58,6 +73,8 @@ fn home_line(plan: Plan) -> Text {
 }
 
 fn whereabouts(plan: Plan, id: PatrollerId) -> Text {
+  claim result.starts_with(plan.mountain.patrollers[id].name)
+
   patroller = plan.mountain.patrollers[id]
   "{patroller.name} at {plan.mountain.junctions[end_of(patroller, plan.routes[Int(id)])]}"
 }
