@@ -14,7 +14,7 @@ Link = collections.namedtuple("Link", "source target minutes stops", defaults=[m
 Patroller = collections.namedtuple("Patroller", "junction starts")
 Row = collections.namedtuple("Row", "start end verb cells")
 Clearing = collections.namedtuple("Clearing", "by start end")
-Outcome = collections.namedtuple("Outcome", "text missed finish minutes_moving")
+Outcome = collections.namedtuple("Outcome", "text missed finish minutes_moving stranded")
 
 
 def show(time):
@@ -30,10 +30,14 @@ def counted(count, noun):
 
 
 class Day:
-    """The open runs, the open lifts and the patrollers, each by name. Junction 7 is named J7."""
+    """The open runs, the open lifts and the patrollers, each by name. Junction 7 is named J7.
 
-    def __init__(self, runs, lifts, patrollers):
+    `homes` has the base of each patroller whose line names one.
+    """
+
+    def __init__(self, runs, lifts, patrollers, bases=(), homes=()):
         self.runs, self.lifts, self.patrollers = runs, lifts, patrollers
+        self.bases, self.homes = bases, dict(homes)
         self.links_from = collections.defaultdict(list)
         for link in [*runs.values(), *lifts.values()]:
             self.links_from[link.source].append(link)
@@ -44,7 +48,10 @@ class Day:
         for name, (source, target, minutes, stops) in self.lifts.items():
             yield f"lift {name}: J{source} -> J{target}, {minutes} min, stops {show(stops)}"
         for name, (junction, starts) in self.patrollers.items():
-            yield f"patroller {name}: J{junction}, starts {show(starts)}"
+            home = f", home J{self.homes[name]}" if name in self.homes else ""
+            yield f"patroller {name}: J{junction}, starts {show(starts)}{home}"
+        for base in self.bases:
+            yield f"base J{base}"
 
     def feeders(self, junction):
         return [name for name, run in self.runs.items() if run.target == junction]
@@ -60,6 +67,23 @@ class Day:
                     if time + link.minutes <= link.stops:
                         heapq.heappush(queue, (time + link.minutes, link.target))
         return reached
+
+    def homes_of(self, who):
+        return [self.homes[who]] if who in self.homes else self.bases
+
+    def home_by(self, who, position):
+        """Returns the earliest arrival home from a (junction, time) pair, or None."""
+        reached = self.arrivals([position]) if self.bases else {}
+        return min((reached[home] for home in self.homes_of(who) if home in reached), default=None)
+
+    def can_clear(self, who, position, run, not_before=0):
+        """Whether they could go from there and clear the run, without losing their way home."""
+        arrival = self.arrivals([position]).get(run.source)
+        if arrival is None:
+            return False
+        after = run.target, max(arrival, not_before) + run.minutes
+        had_no_way = self.home_by(who, self.patrollers[who]) is None
+        return had_no_way or self.home_by(who, after) is not None
 
     def is_in_loop(self, name):
         above, queue = set(), [name]
@@ -86,7 +110,7 @@ def find_clearings(routes):
 
 
 def check_route(day, who, rows, cleared):
-    """Follows the route, and returns where and when it ends."""
+    """Follows the route, and returns where and when its last clearing ends, and its last junction."""
     junction, now = set_off = day.patrollers[who]
     arrived = now
     for index, row in enumerate(rows):
@@ -110,8 +134,12 @@ def check_route(day, who, rows, cleared):
             check_clearing(day, who, row, arrived, cleared)
             set_off = link.target, now
         junction, arrived = link.target, now
-    assert set_off == (junction, now), f"{who} goes on after the last run"
-    return set_off
+    if day.home_by(who, day.patrollers[who]) is None:
+        assert set_off == (junction, now), f"{who} goes on after the last run"
+    else:
+        assert junction in day.homes_of(who), f"{who} is stranded"
+        assert now == day.home_by(who, set_off), f"{who} doesn't take the quickest way home"
+    return set_off, junction
 
 
 def check_clearing(day, who, row, arrived, cleared):
@@ -138,13 +166,14 @@ def heading_for(who, rows, junction):
     return f"{who}: clears {runs}, {minutes_moving(rows)} min on the move, ends at J{junction}"
 
 
-def check_missed(day, missed, lines, route_ends):
+def check_missed(day, missed, lines, cleared, free):
     assert lines[0] == "Runs missed"
     reasons = [line.split(": ") for line in lines[1:]]
     assert sorted(name for name, _ in reasons) == sorted(f"  {name}" for name in missed), lines
-    in_reach, still_in_reach = day.arrivals(day.patrollers.values()), day.arrivals(route_ends)
+    in_reach, still_in_reach = day.arrivals(day.patrollers.values()), day.arrivals(free.values())
     for name, reason in reasons:
-        top = day.runs[name.strip()].source
+        run = day.runs[name.strip()]
+        top = run.source
         above = [feeder for feeder in day.feeders(top) if feeder in missed]
         if day.is_in_loop(name.strip()):
             true = ["it's in a loop of runs that feed each other, so none can go first"]
@@ -152,34 +181,55 @@ def check_missed(day, missed, lines, route_ends):
             true = [f"it's fed by {feeder}, which is missed" for feeder in above]
         elif top not in in_reach:
             true = [f"nobody can get to J{top} by open runs and running lifts"]
-        else:
+        elif not day.bases:
             assert top not in still_in_reach, f"someone could still go and clear{name}"
             true = [f"no way was found to get anyone to J{top} without missing another run"]
+        elif not any(day.can_clear(who, start, run) for who, start in day.patrollers.items()):
+            true = [f"nobody could get home from J{run.target} after clearing it"]
+        else:
+            safe_at = max((cleared[feeder].end for feeder in day.feeders(top)), default=0)
+            for who in free if top in still_in_reach else []:
+                assert not day.can_clear(who, free[who], run, safe_at), f"{who} could clear{name}"
+            true = ["no way was found to clear it and get home without missing another run"]
         assert reason in true, (name, reason)
 
 
+def home_lines(day, routes, stranded):
+    if stranded:
+        return [f"NO WAY HOME: {', '.join(f'{who} at J{end}' for who, end in stranded.items())}."]
+    ends = [rows[-1].end for rows in routes.values() if rows]
+    return [f"Everyone is home by {show(max(ends))}."] if day.bases and ends else []
+
+
 def check_plan(day, text):
-    [headline], *sections = [section.splitlines() for section in text.split("\n\n")]
-    missed_lines = sections.pop(0) if headline.startswith("INCOMPLETE") else []
+    [headline, *under_it], *sections = [section.splitlines() for section in text.split("\n\n")]
+    missed_lines = sections.pop(0) if "will NOT be cleared" in headline else []
     headings = {heading.partition(":")[0]: heading for heading, *_ in sections}
     assert len(sections) == len(day.patrollers) and headings.keys() == day.patrollers.keys()
     routes = {who: list(map(read_row, lines[1:])) for who, lines in zip(headings, sections)}
     cleared = find_clearings(routes)
-    ends = {who: check_route(day, who, rows, cleared) for who, rows in routes.items()}
+    free, stranded = {}, {}
     for who, rows in routes.items():
-        assert headings[who] == heading_for(who, rows, ends[who][0]), headings[who]
+        free[who], end = check_route(day, who, rows, cleared)
+        assert headings[who] == heading_for(who, rows, end), headings[who]
+        if day.bases and end not in day.homes_of(who):
+            stranded[who] = end
+    assert under_it == home_lines(day, routes, stranded), under_it
 
     missed = day.runs.keys() - cleared.keys()
     finish = max((clearing.end for clearing in cleared.values()), default=None)
     open_runs = counted(len(day.runs), "open run")
     if missed:
         assert headline == f"INCOMPLETE: {len(missed)} of {open_runs} will NOT be cleared."
-        check_missed(day, missed, missed_lines, ends.values())
+        check_missed(day, missed, missed_lines, cleared, free)
+    elif stranded:
+        assert headline == "INCOMPLETE: no run is missed, but not everyone can get home."
     elif cleared:
         assert headline == f"COMPLETE: {open_runs}, all cleared by {show(finish)}."
     else:
         assert headline == "COMPLETE: no run is open."
-    return Outcome(text, missed, finish, [minutes_moving(rows) for rows in routes.values()])
+    moving = [minutes_moving(rows) for rows in routes.values()]
+    return Outcome(text, missed, finish, moving, stranded)
 
 
 def plan_and_check(day, files, options=()):
@@ -194,7 +244,7 @@ def plan_and_check(day, files, options=()):
     try:
         assert not result.stderr, result.stderr
         outcome = check_plan(day, result.stdout)
-        assert result.returncode == (1 if outcome.missed else 0), result.returncode
+        assert result.returncode == (1 if outcome.missed or outcome.stranded else 0), result.returncode
     except Exception:
         print(*sum(files, []), "", result.stdout, sep="\n", flush=True)
         raise

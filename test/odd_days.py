@@ -3,6 +3,7 @@
 
 Runs and lifts are closed, people start at different times, lifts stop too soon, some runs form
 loops and some sweeps go past midnight. Each day's lines are shuffled, and split between two files.
+Some days have bases, which not everyone can get to.
 """
 import collections
 import random
@@ -38,15 +39,19 @@ def close_some(rng, kind, links, lines):
     return {name: link for name, link in links.items() if name not in closed}
 
 
-def try_day(seed, junction_count, run_count, patroller_count):
+def try_day(seed, junction_count, run_count, patroller_count, base_count=0):
     rng = random.Random(seed)
     whole = make_day(rng, junction_count, run_count, patroller_count)
+    if base_count:
+        whole.bases = [rng.randrange(junction_count) for _ in range(base_count)]
+        whole.homes = {p: rng.choice(whole.bases) for p in whole.patrollers if rng.random() < 0.4}
     lines = [f"junction J{junction}" for junction in range(junction_count)] + list(whole.lines())
     runs = close_some(rng, "run", whole.runs, lines)
     lifts = close_some(rng, "lift", whole.lifts, lines)
     rng.shuffle(lines)
     split = rng.randint(0, len(lines))
-    return plan_and_check(Day(runs, lifts, whole.patrollers), [lines[:split], lines[split:]])
+    day = Day(runs, lifts, whole.patrollers, whole.bases, whole.homes)
+    return plan_and_check(day, [lines[:split], lines[split:]])
 
 
 sizes = random.Random(0)
@@ -55,13 +60,20 @@ outcomes = [
     for seed in range(400)
 ]
 outcomes += [try_day(seed, 16, 60, 10) for seed in range(4)]
+outcomes += [
+    try_day(seed, sizes.randint(2, 7), sizes.randint(1, 14), sizes.randint(0, 5), 1 + seed % 3)
+    for seed in range(400, 700)
+]
+outcomes += [try_day(seed, 16, 60, 10, base_count=2) for seed in range(2)]
 
 # The days have to bring out each kind of line, or part of the check would never run.
+PHRASES = ["no run is open", "in a loop", "fed by", "nobody can", "get anyone", "), ", "24:"]
+PHRASES += ["Everyone is", "NO WAY", "not everyone", "nobody could", "and get home", "clears 0"]
 seen = collections.Counter()
 for outcome in outcomes:
     seen["complete"] += not outcome.missed
     seen["over ten missed"] += len(outcome.missed) > 10
-    for words in ["no run is open", "in a loop", "fed by", "nobody can", "no way", "), ", "24:"]:
+    for words in PHRASES:
         seen[words] += words in outcome.text
 print(dict(seen))
 assert min(seen.values()) > 0
