@@ -1,6 +1,8 @@
 #!/usr/bin/env python3
 """Makes test/stranded.py's check on mountains of each shape and size, with few to most runs missed.
 
+It does the same for test/bowls.py's check on the time that bases add.
+
 It takes a few minutes. Run it in an empty folder, with the built program's path in PROGRAM.
 """
 import os
@@ -8,7 +10,8 @@ import sys
 
 sys.path.insert(0, os.path.join(os.path.dirname(__file__), "..", "test"))
 
-from checker import Link
+from bowls import bowl_day, check_time, with_way_out
+from checker import Day, Link
 from resorts import make_day
 from stranded import check_slowdown, face, one_lift_day
 
@@ -26,3 +29,10 @@ check_slowdown(face(60, 20), [14])
 check_slowdown(face(1000, 100), [14, 80])
 check_slowdown(make_day(0, 65, 150, 25), [20, 35])
 check_slowdown(make_day(0, 450, 1000, 100), [20, 40, 60])
+
+check_time(with_way_out(ridge(175, 60), 175, 190))
+check_time(with_way_out(face(1000, 100), 1, 40))
+check_time(bowl_day(0, 130, 350, 60))
+largest = make_day(0, 450, 1000, 100)
+for bases in [[0], [449], range(450)]:
+    check_time(Day(largest.runs, largest.lifts, largest.patrollers, bases))

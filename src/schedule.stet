@@ -60,14 +60,15 @@ pub fn first_jobs(mountain: Mountain, travel: Travel) -> List<Job> {
 
 // Sets each job's start. A job that has no patroller, or whose patroller can't get there or would
 // be stranded by it, goes to whoever can start it first. It's left with none if nobody can, or if a
-// run above it was missed.
-pub fn assign(mountain: Mountain, travel: Travel, edit jobs: [Job]) -> Score {
+// run above it was missed. Returns the score, and how many jobs would strand all who can reach
+// them.
+pub fn assign(mountain: Mountain, travel: Travel, edit jobs: [Job]) -> (Score, Int) {
   var team = mountain.patrollers.map(p => Progress { junction: p.junction, free_at: p.starts })
 
   // When all the runs into each junction are clear. It's none if one of them was missed, or nobody
   // can get there any more.
   var safe_at = List<Time?>.filled(mountain.junctions.size, 0)
-  var missed = mountain.runs.size, finish: Time = 0
+  var missed = mountain.runs.size, finish: Time = 0, refusals = 0
 
   for edit job in jobs {
     run = mountain.runs[job.run]
@@ -77,7 +78,7 @@ pub fn assign(mountain: Mountain, travel: Travel, edit jobs: [Job]) -> Score {
       safe_at[Int(run.bottom)] = none
 
       // Nothing comes back into reach, so the team needn't be asked about this top again.
-      if answer is :out_of_reach { safe_at[Int(run.top)] = none }
+      if answer is :out_of_reach { safe_at[Int(run.top)] = none } else { refusals += 1 }
       continue
     }
 
@@ -104,7 +105,7 @@ pub fn assign(mountain: Mountain, travel: Travel, edit jobs: [Job]) -> Score {
     strain += (progress.moving + trip) * (progress.moving + trip)
   }
 
-  Score { missed, finish, last_leg, strain }
+  (Score { missed, finish, last_leg, strain }, refusals)
 }
 
 fn ask_team(
@@ -121,18 +122,18 @@ fn ask_team(
     return :taken(offer)
   }
 
-  var best = Answer.out_of_reach
+  var best: Offer? = none, refusal = Answer.out_of_reach
   for index in 0..team.size {
     offer = offer_of(travel, team, PatrollerId(index), run.top, not_before) else continue
-    if best is :taken(rival) and (rival.start, rival.trip) <= (offer.start, offer.trip) { continue }
-    if not travel.strands(offer.patroller, run.bottom, offer.start + run.minutes) {
-      best = :taken(offer)
-    } else if best is :out_of_reach {
-      best = :no_way_home
+    if best is some(rival) and (rival.start, rival.trip) <= (offer.start, offer.trip) { continue }
+    if travel.strands(offer.patroller, run.bottom, offer.start + run.minutes) {
+      refusal = :no_way_home
+    } else {
+      best = offer
     }
   }
 
-  best
+  if best is some(offer) { :taken(offer) } else { refusal }
 }
 
 fn offer_of(

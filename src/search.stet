@@ -44,13 +44,24 @@ const max_escaping_rounds = 5
 const steps_per_pair_of_jobs = 250
 const max_jobs_timed = 50_000_000
 
+// A job that's refused, because nobody could get home after it, is offered to the whole team in
+// every step. So many offers take as long as timing one job, and count toward `max_jobs_timed`.
+const offers_per_job = 4
+
+// With no base, a day with refused jobs might need no escaping round. So as to take only about
+// twice as long, its escaping rounds may do just one part in this many of the usual work.
+const escape_divisor = 4
+
 // Sorting is slow beside a step, and the order drifts slowly.
 const steps_between_sorts = 16
 
 // How many times the usual number of steps to take.
 pub type Effort = Int where 1 <= it <= 1000
 
-type Candidate { jobs: List<Job>, score: Score }
+type Candidate { jobs: List<Job>, score: Score, refusals: Int }
+
+// A search ends after its steps, or sooner if they time more than `jobs_per_step` on average.
+type Budget { steps: Int, jobs_per_step: Int }
 
 // Returns the best list of jobs that it finds, with their patrollers and times set.
 pub fn best_jobs(mountain: Mountain, travel: Travel, effort: Effort) -> List<Job> {
@@ -58,15 +69,17 @@ pub fn best_jobs(mountain: Mountain, travel: Travel, effort: Effort) -> List<Job
   if best.jobs.is_empty() { return best.jobs }
 
   count = best.jobs.size
-  steps = effort * min(steps_per_pair_of_jobs * count * count, max_jobs_timed / count)
-  var seeds = random.new(0)
-  improve(mountain, travel, edit best, polishing_round, steps, edit seeds)
+  steps = min(steps_per_pair_of_jobs * count * count, max_jobs_timed / count)
+  budget = Budget { steps: effort * steps, jobs_per_step: max_jobs_timed / steps }
+  var seeds = random.new(0), escape = copy budget
+  improve(mountain, travel, edit best, polishing_round, budget, edit seeds)
   for _ in 0..max_escaping_rounds {
     if best.jobs.all(job => job.patroller is not none) { break }
-    improve(mountain, travel, edit best, escaping_round, steps, edit seeds)
+    if best.refusals > 0 { escape.jobs_per_step = budget.jobs_per_step / escape_divisor }
+    improve(mountain, travel, edit best, escaping_round, escape, edit seeds)
   }
 
-  improve(mountain, travel, edit best, polishing_round, steps, edit seeds)
+  improve(mountain, travel, edit best, polishing_round, budget, edit seeds)
   best.jobs
 }
 
@@ -76,22 +89,22 @@ fn improve(
   travel: Travel,
   edit best: Candidate,
   round: [Search],
-  steps: Int,
+  budget: Budget,
   edit seeds: Rng,
 ) {
   seed = seeds.next()
   var results = List.filled(round.size, best)
   results.parallel_each((index, edit result) => {
     var rng = random.stream(seed, index)
-    anneal(mountain, travel, edit result, round[index], steps, edit rng)
+    anneal(mountain, travel, edit result, round[index], budget, edit rng)
   })
 
   best = copy results.min_by(result => result.score) else panic("there's at least one search")
 }
 
 fn candidate(mountain: Mountain, travel: Travel, take jobs: List<Job>) -> Candidate {
-  score = schedule.assign(mountain, travel, edit jobs)
-  Candidate { jobs, score }
+  (score, refusals) = schedule.assign(mountain, travel, edit jobs)
+  Candidate { jobs, score, refusals }
 }
 
 fn anneal(
@@ -99,16 +112,19 @@ fn anneal(
   travel: Travel,
   edit best: Candidate,
   search: Search,
-  steps: Int,
+  budget: Budget,
   edit rng: Rng,
 ) {
   run_minutes = F64(mountain.runs.sum(run => run.minutes)) / F64(mountain.runs.size)
-  var current = copy best
-  for step in 0..steps {
-    temperature = run_minutes * search.heat * F64(cooling).pow(F64(step) / F64(steps))
+  var current = copy best, jobs_timed = 0
+  for step in 0..budget.steps {
+    spent = max(step, jobs_timed / budget.jobs_per_step)
+    if spent >= budget.steps { break }
+    temperature = run_minutes * search.heat * F64(cooling).pow(F64(spent) / F64(budget.steps))
     var jobs = copy current.jobs
     change(mountain, edit jobs, edit rng)
     trial = candidate(mountain, travel, jobs)
+    jobs_timed += trial.jobs.size + trial.refusals * mountain.patrollers.size / offers_per_job
     if trial.score < best.score { best = trial }
     rise = match search.aim {
       :whole_score => cost(mountain, without_false_savings(trial.score, best.score), run_minutes)

@@ -55,23 +55,31 @@ def ways_to(goal, links_into):
     return ways
 
 
-def stopping_times(runs, lifts, starts):
-    """Sweeps from the top down, and returns when each lift's last ride ends."""
+def stopping_times(runs, lifts, starts, home=None):
+    """Sweeps from the top down, goes to any home, and returns when each lift's last ride ends."""
     links, links_into = {**runs, **lifts}, {}
     for name, (source, target, minutes) in links.items():
         links_into.setdefault(target, []).append((name, source, minutes))
     team = [[junction, START] for junction in starts]
     stops, safe_at = dict.fromkeys(lifts, START), {}
-    for top, bottom, minutes in sorted(runs.values()):
-        ways, ready = ways_to(top, links_into), safe_at.get(top, START)
-        person = min(team, key=lambda p: max(p[1] + ways[p[0]][0], ready) + 2 * ways[p[0]][0])
-        while person[0] != top:
+
+    def travel(person, goal, ways):
+        while person[0] != goal:
             name = ways[person[0]][1]
             person[:] = links[name][1], person[1] + links[name][2]
             if name in lifts:
                 stops[name] = max(stops[name], person[1])
+
+    for top, bottom, minutes in sorted(runs.values()):
+        ways, ready = ways_to(top, links_into), safe_at.get(top, START)
+        person = min(team, key=lambda p: max(p[1] + ways[p[0]][0], ready) + 2 * ways[p[0]][0])
+        travel(person, top, ways)
         person[:] = bottom, max(person[1], ready) + minutes
         safe_at[bottom] = max(safe_at.get(bottom, START), person[1])
+    if home is not None:
+        ways = ways_to(home, links_into)
+        for person in team:
+            travel(person, home, ways)
     return stops
 
 
