@@ -58,4 +58,5 @@ These apply only when there's a base. With none, a route ends at its last run.
 - A missed run that isn't in a loop, below a missed run or out of reach has one of two reasons. It's
   "nobody could get home" if everyone who can reach its top would lose their way home by going
   straight there and clearing it at once. Otherwise it's "no way was found".
-- A large resort takes no more than about twice as long to plan as it does with no base.
+- A large resort takes no more than about twice as long to plan as it does with no base. So the
+  search tries less hard than usual for runs that are missed so that people can get home.

@@ -1,7 +1,7 @@
 # Closing Sweep Planner
 
 Plans ski patrollers' closing routes, so that every open run is cleared in a safe order, using lifts
-only while they're still running.
+only while they're still running. If the mountain has a base, it gets everyone home too.
 
     stet build
     tmp/main examples/mountain.txt examples/today.txt
@@ -32,19 +32,32 @@ first line says `INCOMPLETE`, and each missed run is named with its reason.
 The exit code is 0 for a complete plan, 1 for an incomplete one, 2 for bad input, and 3 if the plan
 couldn't be printed.
 
+## Getting home
+If the files name a base, everyone takes the quickest way home after their last run, and a run is
+missed sooner than strand someone. The second line is then one of these:
+
+    Everyone is home by 16:35.
+    NO WAY HOME: Ana at Bowl, Chloe at Bowl.
+
+Those who are named had no way home from the start. They may still clear runs, so the line says
+where they end up, and the plan is `INCOMPLETE`. With no base, a route ends at its last run.
+
 ## The files
 Give any number of text files, which are read as one. Their lines can be in any order:
 
     # A line that begins with # is a comment.
     junction Summit
     junction Midway
+    base Midway
     run Headwall: Summit -> Midway, 7 min
     lift Summit Chair: Midway -> Summit, 7 min, stops 16:30
     patroller Ana: Summit, starts 16:00
+    patroller Ben: Summit, starts 16:00, home Midway
     closed run Headwall
     closed lift Summit Chair
 
 - Every junction has to be declared, so that a typo can't hide that one run feeds another.
+- Any number of junctions can be bases. A patroller's home is any base, unless their line names one.
 - A run goes from its top to its bottom. If another run joins or leaves it partway, put a junction
   there, and write its parts as runs with their own names.
 - A lift goes one way, and a ride has to end by the time it stops.
@@ -55,8 +68,9 @@ Give any number of text files, which are read as one. Their lines can be in any 
   junction's can't contain `,` or `->`.
 
 ## How it chooses
-It prefers the plan that misses the fewest runs, then the one that finishes first, and then the one
-with the least and most even work (the smallest sum of squares of each person's minutes on the move).
+It prefers the plan that misses the fewest runs, then the one that finishes clearing first, then the
+one whose last leg ends first, and then the one with the least and most even work (the smallest sum
+of squares of each person's minutes on the move).
 
 The search is simulated annealing, so it can overlook the best plan, or even a complete one when the
 lifts leave little slack. If a run is missed because "no way was found", `--effort 10` searches ten
@@ -65,27 +79,33 @@ a mountain with no slack can have a third of its runs missed though a complete p
 NOTES.md).
 
 On four cores, 30 runs take under a second, 350 about 4 seconds and 1,000 about 6. When runs are
-being missed it takes up to about seven times as long.
+being missed it takes up to about seven times as long. Bases make a large resort take up to about
+twice as long. To keep to that, the search is cut shorter when runs are being missed so that people
+can get home, and `--effort` lengthens it again.
 
 ## What's proved, and what's tested
 The search isn't proved. **Its routes are checked on every run** before anything is printed, and the
-program stops if they fail. That check (src/plan.stet) is **proved** to accept exactly the routes in
-which:
+program stops if they fail. That check (src/plan.stet and src/reach.stet) is **proved** to accept
+exactly the routes in which:
 - nobody is on a lift after it has stopped;
 - nobody starts to clear a run until each open run that feeds it has been cleared to its bottom, and
   skiing a run for travel doesn't count;
 - no run is cleared twice;
 - each route begins where its patroller does and no earlier, and each leg follows on from the last,
-  along an open run or lift, taking its full time.
+  along an open run or lift, taking its full time;
+- if there's a base, everyone ends at their home, unless no open runs and running lifts could have
+  taken them there from where and when they start.
 
 Also **proved**, and where each proof stops:
 - When someone starts to clear a run, every run that leads down to it by open runs, however far
   above, has been cleared. A closed run or a lift in between breaks that chain.
-- A plan's list of missed runs has exactly the open runs that nobody clears, each once.
+- A plan's list of missed runs has exactly the open runs that nobody clears, each once. If there's a
+  base, its list of the stranded has exactly those who don't end at home, in the routes' order.
 - Unless the options or a file are refused, the whole mountain that was read is planned. What's
-  printed begins with `COMPLETE`, and the exit code is 0, if no run is missed. Otherwise it begins
-  with `INCOMPLETE`, every missed run is named, and the code is 1. If printing fails, the code is 3.
-  That no other run is named as missed, the reasons and the rest of the headline are only tested.
+  printed begins with `COMPLETE`, and the exit code is 0, if both lists are empty. Otherwise it
+  begins with `INCOMPLETE`, everything on them is named, and the code is 1. If printing fails, the
+  code is 3. That nothing else is named as missed or stranded, the reasons, and the rest of the first
+  two lines are only tested.
 - Apart from waits, a route has as many rows as legs, and as many `CLEAR` rows as runs that it
   clears. Each of those runs has a `CLEAR` row that names it, and every feeder that someone else
   clears, with that person. This proof stops at the row's cells. That `after` names nothing more,
@@ -95,14 +115,16 @@ Also **proved**, and where each proof stops:
 
 All of these take the mountain as it was read. **Only tested:**
 - Reading the files, including leaving out what's closed.
-- That the search's routes pass the check, and that travel takes the quickest way.
-- How good the plans are. On 300 small mountains the search matches one that tries everything. On
-  five resorts of 60 to 150 runs, the minutes until the finish have to stay within 2% of recorded
-  results in total, and the measure of work within 4%. Those results are the search's own, so they
-  show when it gets worse, and not how near it is to the best plan.
+- That the search's routes pass the check, and that travel, including the way home, takes the
+  quickest way.
+- How good the plans are. On 300 small mountains, with and without bases, the search matches one
+  that tries everything. On five resorts of 60 to 150 runs, the minutes until the finish have to
+  stay within 2% of recorded results in total, and the measure of work within 4%. Those results are
+  the search's own, so they show when it gets worse, and not how near it is to the best plan.
 
 Scripts run the built program, and test/checker.py rechecks every line that it prints.
-test/resorts.py has resorts of up to 1,000 runs, and test/odd_days.py has 400 days with closures,
-different starting times, loops and missed runs. test/outlying.py has runs that take a long ride to
-reach. test/stranded.py times a day on which the lifts stop too soon, and slow/stranded.py, which is
-run by hand, times more of them.
+test/resorts.py has resorts of up to 1,000 runs, and test/odd_days.py has 700 days with closures,
+different starting times, loops and missed runs, 300 of them with bases. test/outlying.py has runs
+that take a long ride to reach. test/bowls.py has back bowls whose lifts stop early, and times a day
+with and without its base. test/stranded.py times a day on which the lifts stop too soon, and
+slow/stranded.py, which is run by hand, times more of both kinds.
