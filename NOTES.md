@@ -1,23 +1,27 @@
 # Notes
 
 ## Open questions
-- **Can someone with no way home "lose" it?** It's taken that they can't. So if such a person can
-  reach a missed run's top, the reason is "no way was found to clear it and get home", and never
-  "nobody could get home", since they were free to clear it.
+- **What if a run is marked as cleared, but one above it isn't?** Say that Upper feeds Middle, which
+  feeds Lower, and only Middle is marked. Lower needn't wait for Middle. But Middle is still open, so
+  a stray skier on Upper could come down it behind whoever clears Lower. So rule 2 is kept: Lower
+  waits for Upper, and is missed if Upper is. Likewise a loop is only broken by marking all of it.
+- **Should Middle then be swept again, or get a warning?** That skier could also stop on Middle. The
+  mark is taken at its word, so the plan can be COMPLETE without anyone going down Middle.
 
 ## Rules that must always hold
 1. Nobody is on a lift after it has stopped.
 2. Nobody starts to clear a run until every open run that feeds into it has been cleared to its
-   bottom, so a stray skier can't come down behind the sweep.
+   bottom, so a stray skier can't come down behind the sweep. A run that's marked as cleared isn't
+   waited for, but the unmarked runs that lead down through it still are.
 3. Skiing a run just to get somewhere never counts as clearing it.
-4. Every open run is cleared, or else the plan says that it's incomplete and names exactly the runs
-   that were missed.
+4. Every open run is marked as cleared or is cleared in the plan, or else the plan says that it's
+   incomplete and names exactly the runs that were missed.
 5. Every route can be followed: it begins where and when its patroller does, each leg begins where
    the last one ended and takes its full time, and none uses a closed run or lift.
 6. When there's a base, everyone who could get home from where and when they start ends at their
    home, even if a run is missed for it.
-7. A plan says COMPLETE only if every open run is cleared and, when there's a base, everyone gets
-   home. It names exactly those who don't.
+7. A plan says COMPLETE only if every open run is marked or cleared and, when there's a base,
+   everyone gets home. It names exactly those who don't.
 
 ## Other rules
 - The same files and options always give the same plan.
@@ -44,6 +48,16 @@
 - Morning starts are allowed. So `starts 04:00`, meant as 4 pm, gets no warning unless some lift
   stops after 16:00.
 
+## Rules for runs that are marked as cleared
+- A marked run can be skied for travel, but never gets a `CLEAR` row, and is never missed.
+- A run that leads to another by marked runs alone counts as feeding it. So it can be named in that
+  run's `after` note, or in the reason "it's fed by". A marked run is never named in either.
+- An unmarked run in a loop is missed even if the rest of the loop is marked, since a skier on it
+  could come round behind the sweep. A loop whose runs are all marked isn't in anything's way.
+- A run that's both closed and marked is simply closed.
+- The first line counts marked runs among the open ones. It says "all already cleared" if the plan
+  is complete, and there are open runs but all of them are marked.
+
 ## Rules for getting home
 These apply only when there's a base. With none, a route ends at its last run.
 - A patroller's home is any base, unless their line names one. A base that isn't a declared junction
@@ -51,6 +65,8 @@ These apply only when there's a base. With none, a route ends at its last run.
 - Straight after their last run, or at their starting time if they have none, each patroller takes
   the quickest way home. It counts as minutes on the move.
 - Someone who has no way home from the start may still clear runs, and stops after the last one.
+- Someone who never had a way home can't lose it. So if they can reach a missed run's top, its reason
+  is "no way was found to clear it and get home", and never "nobody could get home".
 - The best plan misses the fewest runs, then ends its last clearing first, then ends the last leg of
   any route first, and then has the least and most even work.
 - The second line names everyone with no way home, and where they end up. If there's nobody to name,
