@@ -28,6 +28,7 @@ type Reader {
   junction_ids: Map<Text, JunctionId> = Map(),
   declared_at: Map<(Kind, Text), Text> = Map(),
   closed: Set<(Kind, Text)> = Set(),
+  marked: Set<(Kind, Text)> = Set(),
 }
 
 // Reads the files as one. The order of their lines doesn't affect what they mean.
@@ -75,13 +76,13 @@ spec fn outlasts_a_start(lift: Lift, patrollers: [Patroller]) -> Bool {
 }
 
 // Lines are read in stages, so that a name is known before any line that refers to it.
-type Stage = junctions | bases | details | closures
+type Stage = junctions | bases | details | conditions
 
 table stage_of(keyword: Str) -> Stage {
-  "junction" => :junctions
-  "base"     => :bases
-  "closed"   => :closures
-  else       => :details
+  "junction"            => :junctions
+  "base"                => :bases
+  "closed" or "cleared" => :conditions
+  else                  => :details
 }
 
 fn lines_of(source: Source) -> List<Line> {
@@ -123,9 +124,10 @@ fn first_word(text: Str) -> (Text, Text) {
 
 fn Reader.read_line(edit self, line: Line) {
   if line.keyword == "closed" { return @close(line.rest) }
+  if line.keyword == "cleared" { return @mark(line.rest) }
   if line.keyword == "base" { return @add_base(line.rest) }
   kind = Kind.from_name(line.keyword) else fail Mistake {
-    message: "a line must begin with junction, base, run, lift, patroller or closed",
+    message: "a line must begin with junction, base, run, lift, patroller, closed or cleared",
   }
 
   (written_name, details) = line.rest.cut(':')
@@ -182,12 +184,22 @@ fn Reader.close(edit self, what: Str) {
     else => fail Mistake { message: `expected "closed run NAME" or "closed lift NAME"` }
   }
 
+  @closed.add(@declared_key(kind, name))
+}
+
+fn Reader.mark(edit self, what: Str) {
+  (word, name) = first_word(what)
+  if word != "run" or name.is_empty() { fail Mistake { message: `expected "cleared run NAME"` } }
+  @marked.add(@declared_key(:run, name))
+}
+
+fn Reader.declared_key(self, kind: Kind, name: Str) -> (Kind, Text) {
   key = (kind, key_of(name))
   if not @declared_at.has(key) {
-    fail Mistake { message: "there's no {word} named \"{name}\"" }
+    fail Mistake { message: "there's no {kind.name} named \"{name}\"" }
   }
 
-  @closed.add(key)
+  key
 }
 
 fn Reader.is_open(self, kind: Kind, name: Str) -> Bool { not @closed.has((kind, key_of(name))) }
@@ -195,7 +207,9 @@ fn Reader.is_open(self, kind: Kind, name: Str) -> Bool { not @closed.has((kind, 
 fn Reader.open_mountain(self) -> Mountain {
   Mountain {
     ..@mountain,
-    runs: @mountain.runs.filter(run => @is_open(:run, run.name)),
+    runs: @mountain.runs
+      .filter(run => @is_open(:run, run.name))
+      .map(run => Run { ..run, is_marked: @marked.has((:run, key_of(run.name))) }),
     lifts: @mountain.lifts.filter(lift => @is_open(:lift, lift.name)),
   }
 }

@@ -56,7 +56,7 @@ test "a comment ends wherever Unicode says that a line must, and nowhere else" {
 
 test "a line that has the wrong layout is refused" {
   expect mistakes_in("piste A")
-    == ["a:1: a line must begin with junction, base, run, lift, patroller or closed"]
+    == ["a:1: a line must begin with junction, base, run, lift, patroller, closed or cleared"]
   expect mistakes_in(each("junction", "junction A: B")) == [`a:1: expected "junction NAME"`]
   expect mistakes_in(each("run A", "run A: Top, 5 min", "run A: Top -> Base, 5 min, closed"))
     == [`a:1: expected "run NAME: TOP -> BOTTOM, 5 min"`]
@@ -209,6 +209,27 @@ test "only a run or a lift that exists can be closed" {
   expect mistakes_in("closed run Face") == [`a:1: there's no run named "Face"`]
   expect mistakes_in(each("closed", "closed Face", "closed junction Top"))
     == [`a:1: expected "closed run NAME" or "closed lift NAME"`]
+}
+
+test "a run can be marked as cleared anywhere, and more than once, and stays open" {
+  mark = each("cleared run Face #2", "Cleared  RUN face\u{a0}#2\u{200b}")
+  whole = "{every_kind}\nrun Gully: Top -> Base, 3 min"
+  texts: List<Text> = each([mark, whole], [whole, mark], [mark, "{whole}\n{mark}"])
+  var expected = read_one(whole)
+  expected.runs[0].is_marked = true
+  expect read(texts.map(text => Source { name: "a", text })) == expected
+}
+
+test "a run that's both closed and marked is simply closed" {
+  both = each("closed run Face #2\ncleared run Face #2", "cleared run Face #2\nclosed run Face #2")
+  expect read_one("{every_kind}\n{both}") == read_one("{every_kind}\nclosed run Face #2")
+}
+
+test "only a run that exists can be marked as cleared" {
+  chair = "lift Chair: Base -> Top, 8 min, stops 16:30"
+  expect mistakes_in("cleared run Chair\n{chair}") == [`a:1: there's no run named "Chair"`]
+  line = each("cleared", "cleared run", "cleared Face", "cleared lift Chair")
+  expect mistakes_in("{line}\n{chair}") == [`a:1: expected "cleared run NAME"`]
 }
 
 test "a lift is warned of if it stops over twelve hours after anyone starts" {

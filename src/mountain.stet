@@ -8,7 +8,14 @@ pub type LiftId = index of Mountain.lifts
 pub type PatrollerId = index of Mountain.patrollers
 
 // A run feeds into every run whose top is its bottom.
-pub data Run { name: Text, top: JunctionId, bottom: JunctionId, minutes: Minutes }
+pub data Run {
+  name: Text,
+  top: JunctionId,
+  bottom: JunctionId,
+  minutes: Minutes,
+  is_marked: Bool = false,  // It was cleared before this plan, and is still open.
+}
+
 pub data Lift { name: Text, from: JunctionId, to: JunctionId, minutes: Minutes, stops: Time }
 
 // Someone whose `home` is none can end at any base.
