@@ -41,6 +41,22 @@ pub fn Mountain.runs_from(self) -> List<List<RunId>> {
   runs
 }
 
+// The junction itself, and each one from which marked runs alone lead down to it. Nobody sweeps
+// those runs, so a stray skier who gets to any of these junctions could come on down to this one.
+pub fn Mountain.catchment(self, junction: JunctionId) -> List<JunctionId> {
+  var found: List<JunctionId> = [junction], next = 0
+  while next < found.size {
+    below = found[next]
+    for run in @runs {
+      if run.is_marked and run.bottom == below { found.push_unique(run.top) }
+    }
+
+    next += 1
+  }
+
+  found
+}
+
 // The junctions, with an edge for each run.
 pub fn Mountain.slopes(self) -> graph.Graph {
   graph.Graph.of_lists(@runs_from().map(ids => ids.map(id => Int(@runs[id].bottom))))
