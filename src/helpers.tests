@@ -51,6 +51,13 @@ pub fn with_random_bases(take mountain: Mountain, seed: Int) -> Mountain {
   mountain
 }
 
+// Marks about a third of the runs as cleared, wherever they are.
+pub fn with_random_marks(take mountain: Mountain, seed: Int) -> Mountain {
+  var rng = random.stream(u64(seed), 2)
+  for edit run in mountain.runs { run.is_marked = rng.chance(0.35) }
+  mountain
+}
+
 // A plain model of travel: tries every run and lift until no arrival gets any earlier.
 pub fn earliest_arrival(
   mountain: Mountain,

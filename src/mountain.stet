@@ -41,9 +41,27 @@ pub fn Mountain.runs_from(self) -> List<List<RunId>> {
   runs
 }
 
+// Each run is marked, and begins where the one before it ends.
+spec fn is_marked_way(mountain: Mountain, way: [Size], from: JunctionId, to: JunctionId) -> Bool {
+  if way.size == 0 { return from == to }
+  mountain.runs.get(way[0]) is some(run)
+    and run.is_marked
+    and run.top == from
+    and is_marked_way(mountain, way[1..], run.bottom, to)
+}
+
+spec data Descent { runs: [Size] }
+
+// The junctions are the same, or marked runs alone lead down from the one to the other.
+pub spec fn Mountain.spills(self, from: JunctionId, to: JunctionId) -> Bool {
+  any way: Descent { is_marked_way(self, way.runs, from, to) }
+}
+
 // The junction itself, and each one from which marked runs alone lead down to it. Nobody sweeps
 // those runs, so a stray skier who gets to any of these junctions could come on down to this one.
 pub fn Mountain.catchment(self, junction: JunctionId) -> List<JunctionId> {
+  claim every other: JunctionId { result.has(other) == @spills(other, junction) }
+
   var found: List<JunctionId> = [junction], next = 0
   while next < found.size {
     below = found[next]

@@ -81,35 +81,44 @@ spec fn is_cleared_by(routes: [Route], run: Int, time: Int) -> Bool {
   }
 }
 
-// Whoever clears a run from this junction waits until `feeder` has been cleared.
-spec fn waits_for(routes: [Route], junction: JunctionId, feeder: Int) -> Bool {
-  every route in routes {
-    every leg in route {
-      if leg.action is :clear(_) and leg.from == junction {
-        is_cleared_by(routes, feeder, leg.start)
-      }
+// The leg waits for each unmarked run that leads to its start, directly or by way of marked runs.
+spec fn waits_for_feeders(mountain: Mountain, routes: [Route], leg: Leg) -> Bool {
+  every feeder, run in mountain.runs {
+    if not run.is_marked and mountain.spills(run.bottom, leg.from) {
+      is_cleared_by(routes, feeder, leg.start)
     }
   }
 }
 
 spec fn feeders_come_first(mountain: Mountain, routes: [Route]) -> Bool {
-  every feeder, run in mountain.runs { waits_for(routes, run.bottom, feeder) }
+  every route in routes {
+    every leg in route {
+      if leg.action is :clear(_) { waits_for_feeders(mountain, routes, leg) }
+    }
+  }
 }
 
 spec fn times_cleared(routes: [Route], run: Int) -> Int {
   routes.sum(route => route.count(leg => clears(leg, run)))
 }
 
+// A marked run has been cleared once already.
 spec fn none_is_cleared_twice(mountain: Mountain, routes: [Route]) -> Bool {
-  every run in 0..mountain.runs.size { times_cleared(routes, run) <= 1 }
+  every id, run in mountain.runs {
+    times_cleared(routes, id) <= if run.is_marked { 0 } else { 1 }
+  }
+}
+
+spec fn is_covered(mountain: Mountain, routes: [Route], run: Int) -> Bool {
+  is_cleared(routes, run) or (mountain.runs.get(run) is some(open) and open.is_marked)
 }
 
 spec fn lists_missed_runs(mountain: Mountain, routes: [Route], missed: [RunId]) -> Bool {
   (every id in missed {
-    Int(id) < mountain.runs.size and not is_cleared(routes, Int(id))
+    Int(id) < mountain.runs.size and not is_covered(mountain, routes, Int(id))
   })
     and every run in 0..mountain.runs.size {
-      is_cleared(routes, run) or any id in missed { Int(id) == run }
+      is_covered(mountain, routes, run) or any id in missed { Int(id) == run }
     }
     and every i in 1..missed.size { Int(missed[i - 1]) < Int(missed[i]) }  // So none is repeated.
 }
@@ -173,7 +182,8 @@ pub proof fn nobody_is_left_above(plan: Plan, descent: [Size], who: Size, step: 
   require descent.size > 1, is_descent(plan.mountain, descent)
   require who < plan.routes.size, step < plan.routes[who].size
   require clears(plan.routes[who][step], descent[descent.size - 1])
-  claim is_cleared_by(plan.routes, descent[0], plan.routes[who][step].start)
+  claim plan.mountain.runs[descent[0]].is_marked
+    or is_cleared_by(plan.routes, descent[0], plan.routes[who][step].start)
 
   cleared_from_the_top(plan, descent[..descent.size - 1], plan.routes[who][step].start)
 }
@@ -209,7 +219,7 @@ pub fn Plan.checked(mountain: Mountain, routes: [Route]) -> Plan? {
 
 pub fn Plan.is_complete(self) -> Bool {
   claim result
-    == ((every run in 0..@mountain.runs.size { is_cleared(@routes, run) })
+    == ((every run in 0..@mountain.runs.size { is_covered(@mountain, @routes, run) })
       and every who in 0..@routes.size { not is_stranded(@mountain, @routes, who) })
 
   @missed.is_empty() and @stranded.is_empty()
@@ -258,22 +268,25 @@ fn check_leg(mountain: Mountain, leg: Leg) -> Bool {
 fn check_order(mountain: Mountain, routes: [Route]) -> Bool {
   claim result == feeders_come_first(mountain, routes)
 
-  for feeder, run in mountain.runs {
-    if not check_feeder(routes, run.bottom, feeder) { return false }
+  ends = List.filled_by(mountain.runs.size, run => cleared_at(routes, run))
+  for route in routes {
+    for leg in route {
+      if leg.action is :clear(_) and not check_feeders(mountain, ends, leg) { return false }
+    }
   }
 
   true
 }
 
-fn check_feeder(routes: [Route], junction: JunctionId, feeder: Int) -> Bool {
-  claim result == waits_for(routes, junction, feeder)
+// `ends` has when each run has been cleared, if it ever is.
+fn check_feeders(mountain: Mountain, ends: [Time?], leg: Leg) -> Bool {
+  catchment = mountain.catchment(leg.from)
+  for feeder, run in mountain.runs {
+    if run.is_marked or not catchment.has(run.bottom) { continue }
+    if not (ends[feeder] is some(end) and end <= leg.start) { return false }
+  }
 
-  cleared = cleared_at(routes, feeder)
-  routes.all(route => route.all(leg => {
-    leg.action is not :clear(_)
-      or leg.from != junction
-      or (cleared is some(time) and time <= leg.start)
-  }))
+  true
 }
 
 fn check_repeats(mountain: Mountain, routes: [Route]) -> Bool {
@@ -281,7 +294,7 @@ fn check_repeats(mountain: Mountain, routes: [Route]) -> Bool {
 
   for run in 0..mountain.runs.size {
     times = routes.sum(route => route.count(leg => leg.action is :clear(id) and Int(id) == run))
-    if times > 1 { return false }
+    if times > 1 or (times > 0 and mountain.runs[run].is_marked) { return false }
   }
 
   true
@@ -310,8 +323,8 @@ fn find_missed(mountain: Mountain, routes: [Route]) -> List<RunId> {
   claim lists_missed_runs(mountain, routes, result)
 
   var missed = List<RunId>()
-  for id: RunId, _ in mountain.runs {
-    if cleared_at(routes, Int(id)) is none { missed.push(id) }
+  for id: RunId, run in mountain.runs {
+    if not run.is_marked and cleared_at(routes, Int(id)) is none { missed.push(id) }
   }
 
   missed

@@ -35,6 +35,24 @@ test "a loop and the runs below it are missed, and those above it are cleared" {
     == ["Lower", "Back", "Out"]
 }
 
+test "a marked run holds nothing back, even if it's out of reach or would strand someone" {
+  expect missed_names("{fork}\ncleared run Left\nrun High: F -> A, 1 min\ncleared run High") == []
+  expect missed_names("{fork}\nclosed run Left\nbase C\nrun Pit: A -> F, 1 min\ncleared run Pit")
+    == []
+}
+
+test "a missed run still holds back what's below a marked one" {
+  lines = "{fork}\ncleared run Left\ncleared run Right\nrun High: F -> A, 1 min"
+  expect missed_names(lines) == ["Lower", "High"]
+}
+
+test "a loop is only broken by marking all of it" {
+  lines =
+    "{fork}\nclosed run Left\nrun Back: C -> B, 1 min\nrun Out: C -> D, 1 min\ncleared run Back"
+  expect missed_names(lines) == ["Lower", "Out"]
+  expect missed_names("{lines}\ncleared run Lower") == []
+}
+
 test "with no patrollers, every run is missed" {
   expect missed_names("run Only: A -> B, 1 min") == ["Only"]
 }

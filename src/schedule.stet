@@ -4,8 +4,8 @@ import ./clock { Time }
 import ./mountain { JunctionId, Mountain, PatrollerId, Run, RunId }
 import ./travel { Travel }
 
-// A run to clear. In a list of jobs, a run always comes after the runs that feed it, and each
-// patroller takes their jobs in the order listed.
+// A run to clear. In a list of jobs, a run always comes after the runs that feed it, directly or by
+// way of marked runs, and each patroller takes their jobs in the order listed.
 pub data Job { run: RunId, patroller: PatrollerId? = none, start: Time = 0 }
 
 // How good a schedule is. Less is better, and each field only settles a tie in those before it.
@@ -20,6 +20,25 @@ pub data Score {
 
 pub Score is Ordered
 
+// What the marked runs mean for a schedule. It's worked out once, for the whole search.
+pub data Marks {
+  count: Size,
+  // For each junction, the other tops of unmarked runs that marked runs alone lead down to. A run
+  // into the junction holds those back too.
+  onward: List<List<JunctionId>>,
+}
+
+pub fn Marks.new(mountain: Mountain) -> Marks {
+  var onward = List.filled(mountain.junctions.size, List<JunctionId>())
+  for top in Set.of(mountain.runs.filter(run => not run.is_marked).map(run => run.top)) {
+    for above in mountain.catchment(top) {
+      if above != top { onward[Int(above)].push(top) }
+    }
+  }
+
+  Marks { count: mountain.runs.count(run => run.is_marked), onward }
+}
+
 // Where a patroller is, after the jobs so far.
 type Progress { junction: JunctionId, free_at: Time, moving: Int = 0 }
 
@@ -31,14 +50,15 @@ type Answer = taken(Offer) | out_of_reach | no_way_home
 
 // Returns the jobs with nobody assigned, and those with the longest descent below them first. Runs
 // that are in a loop or that nobody can clear, and those below them, are left out, since no plan
-// clears them.
-pub fn first_jobs(mountain: Mountain, travel: Travel) -> List<Job> {
+// clears them. So are marked runs.
+pub fn first_jobs(mountain: Mountain, marks: Marks, travel: Travel) -> List<Job> {
   slopes = mountain.slopes()
   in_loop = mountain.loop_runs().map(id => mountain.runs[id])
   hopeless = mountain.runs.filter(run => not travel.anyone_can_clear(mountain.patrollers, run))
+  blockers = (in_loop + hopeless).filter(run => not run.is_marked)
 
   // allow(slow-guard): this runs once for each plan.
-  is_blocked = slopes.reached((in_loop + hopeless).map(run => Int(run.bottom)))
+  is_blocked = slopes.reached(blockers.map(run => Int(run.bottom)))
   runs_from = mountain.runs_from()
 
   var descent = List.filled(mountain.junctions.size, 0), jobs = List<Job>()
@@ -46,29 +66,34 @@ pub fn first_jobs(mountain: Mountain, travel: Travel) -> List<Job> {
     if is_blocked[junction] { continue }
     for id in runs_from[junction] {
       run = mountain.runs[id]
-      if not travel.anyone_can_clear(mountain.patrollers, run) { continue }
-      descent[junction] = max(descent[junction], run.minutes + descent[Int(run.bottom)])
+      if run.is_marked or not travel.anyone_can_clear(mountain.patrollers, run) { continue }
+      descent[junction] = max(descent[junction], descent_from(run, marks, descent))
       jobs.push(Job { run: id })
     }
   }
 
-  jobs.sorted_by(job => {
-    run = mountain.runs[job.run]
-    -(run.minutes + descent[Int(run.bottom)])
-  })
+  jobs.sorted_by(job => -descent_from(mountain.runs[job.run], marks, descent))
+}
+
+// The minutes of the longest chain of jobs that begins with this run, given those of the chains
+// that begin at each junction below it.
+fn descent_from(run: Run, marks: Marks, descent: [Int]) -> Int {
+  var longest = descent[Int(run.bottom)]
+  for top in marks.onward[Int(run.bottom)] { longest = max(longest, descent[Int(top)]) }
+  run.minutes + longest
 }
 
 // Sets each job's start. A job that has no patroller, or whose patroller can't get there or would
 // be stranded by it, goes to whoever can start it first. It's left with none if nobody can, or if a
 // run above it was missed. Returns the score, and how many jobs would strand all who can reach
 // them.
-pub fn assign(mountain: Mountain, travel: Travel, edit jobs: [Job]) -> (Score, Int) {
+pub fn assign(mountain: Mountain, marks: Marks, travel: Travel, edit jobs: [Job]) -> (Score, Int) {
   var team = mountain.patrollers.map(p => Progress { junction: p.junction, free_at: p.starts })
 
   // When all the runs into each junction are clear. It's none if one of them was missed, or nobody
   // can get there any more.
   var safe_at = List<Time?>.filled(mountain.junctions.size, 0)
-  var missed = mountain.runs.size, finish: Time = 0, refusals = 0
+  var missed = mountain.runs.size - marks.count, finish: Time = 0, refusals = 0
 
   for edit job in jobs {
     run = mountain.runs[job.run]
@@ -76,6 +101,7 @@ pub fn assign(mountain: Mountain, travel: Travel, edit jobs: [Job]) -> (Score, I
     :taken(offer) = answer else {
       job.patroller = none
       safe_at[Int(run.bottom)] = none
+      for top in marks.onward[Int(run.bottom)] { safe_at[Int(top)] = none }
 
       // Nothing comes back into reach, so the team needn't be asked about this top again.
       if answer is :out_of_reach { safe_at[Int(run.top)] = none } else { refusals += 1 }
@@ -93,6 +119,10 @@ pub fn assign(mountain: Mountain, travel: Travel, edit jobs: [Job]) -> (Score, I
     }
 
     if edit safe_at[Int(run.bottom)] is some(time) { time = max(time, end) }
+    for top in marks.onward[Int(run.bottom)] {
+      if edit safe_at[Int(top)] is some(time) { time = max(time, end) }
+    }
+
     missed -= 1
     finish = max(finish, end)
   }

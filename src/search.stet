@@ -2,7 +2,7 @@
 // the same mountain always gets the same plan.
 import random { Rng }
 import ./mountain { Mountain, PatrollerId }
-import ./schedule { Job, Score }
+import ./schedule { Job, Marks, Score }
 import ./travel { Travel }
 
 // One search in a round. `heat` is its first temperature, in units of an average run's time.
@@ -65,27 +65,29 @@ type Budget { steps: Int, jobs_per_step: Int }
 
 // Returns the best list of jobs that it finds, with their patrollers and times set.
 pub fn best_jobs(mountain: Mountain, travel: Travel, effort: Effort) -> List<Job> {
-  var best = candidate(mountain, travel, schedule.first_jobs(mountain, travel))
+  marks = Marks(mountain)
+  var best = candidate(mountain, marks, travel, schedule.first_jobs(mountain, marks, travel))
   if best.jobs.is_empty() { return best.jobs }
 
   count = best.jobs.size
   steps = min(steps_per_pair_of_jobs * count * count, max_jobs_timed / count)
   budget = Budget { steps: effort * steps, jobs_per_step: max_jobs_timed / steps }
   var seeds = random.new(0), escape = copy budget
-  improve(mountain, travel, edit best, polishing_round, budget, edit seeds)
+  improve(mountain, marks, travel, edit best, polishing_round, budget, edit seeds)
   for _ in 0..max_escaping_rounds {
     if best.jobs.all(job => job.patroller is not none) { break }
     if best.refusals > 0 { escape.jobs_per_step = budget.jobs_per_step / escape_divisor }
-    improve(mountain, travel, edit best, escaping_round, escape, edit seeds)
+    improve(mountain, marks, travel, edit best, escaping_round, escape, edit seeds)
   }
 
-  improve(mountain, travel, edit best, polishing_round, budget, edit seeds)
+  improve(mountain, marks, travel, edit best, polishing_round, budget, edit seeds)
   best.jobs
 }
 
 // Runs one round, on several cores. Each search has its own seed, so their timing doesn't matter.
 fn improve(
   mountain: Mountain,
+  marks: Marks,
   travel: Travel,
   edit best: Candidate,
   round: [Search],
@@ -96,34 +98,36 @@ fn improve(
   var results = List.filled(round.size, best)
   results.parallel_each((index, edit result) => {
     var rng = random.stream(seed, index)
-    anneal(mountain, travel, edit result, round[index], budget, edit rng)
+    anneal(mountain, marks, travel, edit result, round[index], budget, edit rng)
   })
 
   best = copy results.min_by(result => result.score) else panic("there's at least one search")
 }
 
-fn candidate(mountain: Mountain, travel: Travel, take jobs: List<Job>) -> Candidate {
-  (score, refusals) = schedule.assign(mountain, travel, edit jobs)
+fn candidate(mountain: Mountain, marks: Marks, travel: Travel, take jobs: List<Job>) -> Candidate {
+  (score, refusals) = schedule.assign(mountain, marks, travel, edit jobs)
   Candidate { jobs, score, refusals }
 }
 
 fn anneal(
   mountain: Mountain,
+  marks: Marks,
   travel: Travel,
   edit best: Candidate,
   search: Search,
   budget: Budget,
   edit rng: Rng,
 ) {
-  run_minutes = F64(mountain.runs.sum(run => run.minutes)) / F64(mountain.runs.size)
+  unmarked = mountain.runs.filter(run => not run.is_marked)
+  run_minutes = F64(unmarked.sum(run => run.minutes)) / F64(unmarked.size)
   var current = copy best, jobs_timed = 0
   for step in 0..budget.steps {
     spent = max(step, jobs_timed / budget.jobs_per_step)
     if spent >= budget.steps { break }
     temperature = run_minutes * search.heat * F64(cooling).pow(F64(spent) / F64(budget.steps))
     var jobs = copy current.jobs
-    change(mountain, edit jobs, edit rng)
-    trial = candidate(mountain, travel, jobs)
+    change(mountain, marks, edit jobs, edit rng)
+    trial = candidate(mountain, marks, travel, jobs)
     jobs_timed += trial.jobs.size + trial.refusals * mountain.patrollers.size / offers_per_job
     if trial.score < best.score { best = trial }
     rise = match search.aim {
@@ -164,17 +168,17 @@ fn put_in_time_order(edit jobs: List<Job>) {
 }
 
 // Makes one random change. Whatever it leaves unassigned or out of reach, `schedule.assign` mends.
-fn change(mountain: Mountain, edit jobs: List<Job>, edit rng: Rng) {
+fn change(mountain: Mountain, marks: Marks, edit jobs: List<Job>, edit rng: Rng) {
   at = rng.below(jobs.size)
   someone = PatrollerId(rng.below(mountain.patrollers.size))
   reach = if rng.chance(0.7) { 2 * mountain.patrollers.size } else { jobs.size }
   other = rng.between(max(at - reach, 0), min(at + reach, jobs.size - 1))
   match rng.below(8) {
     0 => jobs[at].patroller = someone
-    1 => move_job(mountain, edit jobs, at, other)
+    1 => move_job(mountain, marks, edit jobs, at, other)
     2 | 3 => {
       jobs[at].patroller = if rng.chance(0.5) { someone } else { none }
-      move_job(mountain, edit jobs, at, other)
+      move_job(mountain, marks, edit jobs, at, other)
     }
     4 => trade(
       edit jobs[min(at, other)..=max(at, other)],
@@ -194,7 +198,7 @@ fn trade(edit jobs: [Job], a: PatrollerId?, b: PatrollerId?) {
 }
 
 // Moves a job past the others as far as `to`. Runs that must stay before or after it go along.
-fn move_job(mountain: Mountain, edit jobs: List<Job>, from: Size, to: Size) {
+fn move_job(mountain: Mountain, marks: Marks, edit jobs: List<Job>, from: Size, to: Size) {
   is_later = from < to
   var is_linked = List.filled(mountain.junctions.size, false)
   var moved = List<Job>(), free: Int = from
@@ -203,8 +207,15 @@ fn move_job(mountain: Mountain, edit jobs: List<Job>, from: Size, to: Size) {
     job = jobs[from + direction * distance]
     run = mountain.runs[job.run]
     (near, far) = if is_later { (run.top, run.bottom) } else { (run.bottom, run.top) }
-    if distance == 0 or is_linked[Int(near)] {
+    onward = marks.onward[Int(run.bottom)]
+    if distance == 0
+        or is_linked[Int(near)]
+        or (not is_later and onward.any(top => is_linked[Int(top)])) {
       is_linked[Int(far)] = true
+      if is_later {
+        for top in onward { is_linked[Int(top)] = true }
+      }
+
       moved.push(job)
     } else {
       jobs[free] = job

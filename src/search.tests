@@ -1,5 +1,6 @@
 import ./helpers {
   earliest_arrival, earliest_home, mountain_of, random_mountain, with_random_bases,
+  with_random_marks,
 }
 import ./mountain { JunctionId, RunId }
 import ./plan { Plan }
@@ -39,14 +40,14 @@ fn final_outcome(mountain: Mountain, people: [Person], cleared: Map<Int, Int>) -
     strain += (person.moving + trip).pow(2)
   }
 
-  (mountain.runs.size - cleared.size, finish, last_leg, strain)
+  (mountain.runs.count(run => not run.is_marked) - cleared.size, finish, last_leg, strain)
 }
 
 // A slow model: tries every choice of who clears which run next. `cleared` has each run's end.
 fn best_outcome(mountain: Mountain, people: List<Person>, cleared: Map<Int, Int>) -> Outcome? {
   var best = try final_outcome(mountain, people, cleared)
   for index, run in mountain.runs {
-    if cleared.has(index) { continue }
+    if run.is_marked or cleared.has(index) { continue }
     safe_at = feeders_end(mountain, cleared, run.top) else continue
     for who, person in people {
       arrival = earliest_arrival(mountain, person.junction, run.top, person.free_at) else continue
@@ -62,10 +63,15 @@ fn best_outcome(mountain: Mountain, people: List<Person>, cleared: Map<Int, Int>
   best
 }
 
+// When no unmarked run is left anywhere above the junction.
 fn feeders_end(mountain: Mountain, cleared: Map<Int, Int>, junction: JunctionId) -> Int? {
-  var latest = 0
-  for index, run in mountain.runs {
-    if run.bottom == junction { latest = max(latest, try cleared.get(index)) }
+  var latest = 0, above = Set.of([junction])
+  for _ in mountain.junctions {
+    for index, run in mountain.runs {
+      if not above.has(run.bottom) { continue }
+      above.add(run.top)
+      if not run.is_marked { latest = max(latest, try cleared.get(index)) }
+    }
   }
 
   latest
@@ -89,6 +95,15 @@ test "on small mountains with bases, finds a plan that's as good as any" {
   set_time_limit(120s)
   for seed in 0..300 {
     mountain = with_random_bases(random_mountain(seed, max_runs: 5, max_patrollers: 3), seed)
+    expect (seed, outcome_of(plan_for(mountain))) == (seed, best_possible(mountain))
+  }
+}
+
+test "on small mountains with marked runs, finds a plan that's as good as any" {
+  set_time_limit(120s)
+  for seed in 0..300 {
+    var mountain = with_random_marks(random_mountain(seed, max_runs: 7, max_patrollers: 3), seed)
+    if seed % 2 == 0 { mountain = with_random_bases(mountain, seed) }
     expect (seed, outcome_of(plan_for(mountain))) == (seed, best_possible(mountain))
   }
 }
@@ -146,12 +161,18 @@ test "the search is steered away from a miss, a later finish, a later way home a
 }
 
 test "a moved job takes along the runs that depend on it, or that it depends on" {
-  mountain = mountain_of(
-    "run W: A -> B, 1 min\nrun X: E -> F, 1 min\nrun Y: B -> C, 1 min\nrun Z: E -> F, 1 min"
-  )
+  // W feeds Y directly, or by way of the marked run M.
+  mountain = mountain_of("""
+    run W: A -> {each("B", "D")}, 1 min
+    run X: E -> F, 1 min
+    run Y: B -> C, 1 min
+    run Z: E -> F, 1 min
+    run M: D -> B, 1 min
+    cleared run M
+    """)
   (from, to, expected) =
     each((0, 3, "XZWY"), (0, 1, "XWYZ"), (2, 0, "WYXZ"), (3, 0, "ZWXY"), (1, 1, "WXYZ"))
   var jobs = List.filled_by(4, index => Job { run: RunId(index) })
-  move_job(mountain, edit jobs, from, to)
+  move_job(mountain, Marks(mountain), edit jobs, from, to)
   expect jobs.map(job => mountain.runs[job.run].name).join("") == expected
 }
