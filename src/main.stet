@@ -18,6 +18,7 @@ import ./travel { Travel }
 //     patroller Ana: Summit, starts 16:00
 //     patroller Ben: Summit, starts 16:00, home Village
 //     closed run Upper Ridge
+//     cleared run Main Street
 //
 // Exits with 0 if the plan is complete, 1 if a run is missed or someone can't get home, and 2 for
 // bad input.

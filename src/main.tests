@@ -294,3 +294,154 @@ test "a run is missed if waiting for its feeder would strand someone" with scena
     """
   expect_result(mountain, today, CommandResult { exit_code: 1, stdout })
 }
+
+const two_faces = """
+  junction Summit
+  junction Midway
+  junction Village
+  run Headwall: Summit -> Midway, 4 min
+  run Cornice: Summit -> Midway, 6 min
+  run Main Street: Midway -> Village, 5 min
+  lift Summit Chair: Midway -> Summit, 7 min, stops 16:30
+  """
+
+const one_way_bowl = """
+  junction Summit
+  junction Bowl
+  junction Midway
+  junction Village
+  base Village
+  run Sun Bowl: Summit -> Bowl, 6 min
+  run Headwall: Summit -> Midway, 4 min
+  run Main Street: Midway -> Village, 5 min
+  lift Bowl Chair: Bowl -> Summit, 9 min, stops 16:30
+  """
+
+test "a marked run gets no CLEAR row, and isn't named by `after`" with scenarios {
+  today = """
+    cleared run Headwall
+    patroller Ana: Summit, starts 16:20
+    patroller Ben: Midway, starts 16:22
+    """
+  stdout = """
+    COMPLETE: 3 open runs, all cleared by 16:31.
+
+    Ana: clears 1 run, 6 min on the move, ends at Midway
+      16:20-16:26  CLEAR  Cornice  Summit -> Midway
+
+    Ben: clears 1 run, 5 min on the move, ends at Village
+      16:22-16:26  wait                at Midway
+      16:26-16:31  CLEAR  Main Street  Midway -> Village  after Cornice (Ana)
+
+    """
+  expect_result(two_faces, today, CommandResult { stdout })
+}
+
+test "a marked run can be skied for travel" with scenarios {
+  today = """
+    patroller Ana: Summit, starts 16:20
+    Cleared  RUN headwall
+    cleared run Cornice
+    cleared run Cornice
+    """
+  stdout = """
+    COMPLETE: 3 open runs, all cleared by 16:29.
+
+    Ana: clears 1 run, 9 min on the move, ends at Village
+      16:20-16:24  ski    Headwall     Summit -> Midway   travel only
+      16:24-16:29  CLEAR  Main Street  Midway -> Village
+
+    """
+  expect_result(two_faces, today, CommandResult { stdout })
+}
+
+test "with nothing left to clear, everyone still goes home" with scenarios {
+  today = """
+    cleared run Sun Bowl
+    cleared run Headwall
+    cleared run Main Street
+    patroller Ana: Bowl, starts 16:20
+    patroller Ben: Village, starts 16:20
+    """
+  stdout = """
+    COMPLETE: 3 open runs, all already cleared.
+    Everyone is home by 16:38.
+
+    Ana: clears 0 runs, 18 min on the move, ends at Village
+      16:20-16:29  ride  Bowl Chair   Bowl -> Summit     stops 16:30
+      16:29-16:33  ski   Headwall     Summit -> Midway   travel only
+      16:33-16:38  ski   Main Street  Midway -> Village  travel only
+
+    Ben: at Village, with no run to clear
+
+    """
+  expect_result(one_way_bowl, today, CommandResult { stdout })
+}
+
+test "the first line counts marked runs among the open ones" with scenarios {
+  today = """
+    cleared run Headwall
+    patroller Ana: Summit, starts 16:20
+    """
+  stdout = """
+    INCOMPLETE: 1 of 3 open runs will NOT be cleared.
+    Everyone is home by 16:29.
+
+    Runs missed
+      Sun Bowl: nobody could get home from Bowl after clearing it
+
+    Ana: clears 1 run, 9 min on the move, ends at Village
+      16:20-16:24  ski    Headwall     Summit -> Midway   travel only
+      16:24-16:29  CLEAR  Main Street  Midway -> Village
+
+    """
+  expect_result(one_way_bowl, today, CommandResult { exit_code: 1, stdout })
+}
+
+test "a run that's closed and marked is neither counted nor skied" with scenarios {
+  today = """
+    closed run Headwall
+    cleared run Headwall
+    cleared run Cornice
+    patroller Ana: Summit, starts 16:20
+    """
+  stdout = """
+    COMPLETE: 2 open runs, all cleared by 16:31.
+
+    Ana: clears 1 run, 11 min on the move, ends at Village
+      16:20-16:26  ski    Cornice      Summit -> Midway   travel only
+      16:26-16:31  CLEAR  Main Street  Midway -> Village
+
+    """
+  expect_result(two_faces, today, CommandResult { stdout })
+}
+
+test "with nothing left to clear, someone with no way home is still named" with scenarios {
+  today = """
+    cleared run Sun Bowl
+    cleared run Headwall
+    cleared run Main Street
+    patroller Ana: Bowl, starts 16:22
+    patroller Ben: Midway, starts 16:22
+    """
+  stdout = """
+    INCOMPLETE: no run is missed, but not everyone can get home.
+    NO WAY HOME: Ana at Bowl.
+
+    Ana: at Bowl, with no run to clear
+
+    Ben: clears 0 runs, 5 min on the move, ends at Village
+      16:22-16:27  ski  Main Street  Midway -> Village  travel only
+
+    """
+  expect_result(one_way_bowl, today, CommandResult { exit_code: 1, stdout })
+}
+
+test "a bad mark is refused, with its file and line" with scenarios {
+  ana = "patroller Ana: Summit, starts 16:20"
+  (today, mistake) = each(
+    ("{ana}\ncleared run Hedwall", `2: there's no run named "Hedwall"`),
+    ("cleared lift Summit Chair\n{ana}", `1: expected "cleared run NAME"`),
+  )
+  expect_result(two_faces, today, refusal("sweep: today.txt:{mistake}\n"))
+}

@@ -44,10 +44,11 @@ fn headline(plan: Plan) -> Text {
     return "INCOMPLETE: no run is missed, but not everyone can get home."
   }
 
+  if plan.mountain.runs.is_empty() { return "COMPLETE: no run is open." }
   finish = plan.routes
       .filter_map(route => route.last_where(leg => leg.action is :clear(_))?.end)
       .max()
-    else return "COMPLETE: no run is open."
+    else return "COMPLETE: {open}, all already cleared."
   "COMPLETE: {open}, all cleared by {clock.show(finish)}."
 }
 
@@ -103,7 +104,8 @@ fn missed_section(plan: Plan, travel: Travel) -> Text {
 // Why a run that isn't in a loop was missed.
 fn why_missed(plan: Plan, travel: Travel, run: Run) -> Text {
   mountain = plan.mountain
-  if plan.missed.first_where(id => mountain.runs[id].bottom == run.top) is some(feeder) {
+  catchment = mountain.catchment(run.top)
+  if plan.missed.first_where(id => catchment.has(mountain.runs[id].bottom)) is some(feeder) {
     return "it's fed by {mountain.runs[feeder].name}, which is missed"
   }
 
@@ -172,10 +174,11 @@ spec fn shows_leg(row: [Text], plan: Plan, who: Int, leg: Leg) -> Bool {
 }
 
 // The text has each run into the junction that someone other than `who` clears, and their name.
+// That includes those that lead there by way of marked runs.
 spec fn names_feeders(text: [u8], plan: Plan, who: Int, junction: JunctionId) -> Bool {
   every other, route in plan.routes {
     every leg in route {
-      if other != who and leg.to == junction and leg.action is :clear(id) {
+      if other != who and plan.mountain.spills(leg.to, junction) and leg.action is :clear(id) {
         text.contains("{plan.mountain.runs[id].name} ({plan.mountain.patrollers[other].name})")
       }
     }
@@ -202,15 +205,17 @@ fn leg_row(plan: Plan, who: Size, leg: Leg) -> List<Text> {
   }
 }
 
-// Names the runs into the junction that other patrollers clear, or is empty if there are none. Real
-// times slip, and it's those runs that have to be waited for, whatever the clock says.
+// Names the runs into the junction's catchment that other patrollers clear, or is empty if there
+// are none. Real times slip, and it's those runs that have to be waited for, whatever the clock
+// says.
 fn after_note(plan: Plan, who: Size, junction: JunctionId) -> Text {
   claim names_feeders(result, plan, who, junction)
 
+  catchment = plan.mountain.catchment(junction)
   var note = ""
   for other, route in plan.routes {
     for leg in route {
-      if other != who and leg.to == junction and leg.action is :clear(id) {
+      if other != who and leg.action is :clear(id) and catchment.has(leg.to) {
         note += if note.is_empty() { "after " } else { ", " }
         note += "{plan.mountain.runs[id].name} ({plan.mountain.patrollers[other].name})"
       }

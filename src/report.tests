@@ -1,4 +1,4 @@
-import ./helpers { mountain_of, random_mountain }
+import ./helpers { mountain_of, random_mountain, with_random_marks }
 import ./mountain { Mountain, RunId }
 import ./planner
 
@@ -144,6 +144,41 @@ test "someone who never had a way home can't lose it, so they could have cleared
     """)
 }
 
+const marked_middle = """
+  run Upper: A -> B, 10 min
+  run Middle: B -> C, 5 min
+  run Lower: C -> D, 3 min
+  cleared run Middle
+  patroller Ben: C, starts 16:00
+  """
+
+test "`after` names an unmarked run above a marked one, and not the marked one" {
+  expect report_on(mountain_of("{marked_middle}\npatroller Ana: A, starts 16:00")) == """
+    COMPLETE: 3 open runs, all cleared by 16:13.
+
+    Ben: clears 1 run, 3 min on the move, ends at D
+      16:00-16:10  wait          at C
+      16:10-16:13  CLEAR  Lower  C -> D  after Upper (Ana)
+
+    Ana: clears 1 run, 10 min on the move, ends at B
+      16:00-16:10  CLEAR  Upper  A -> B
+
+    """
+}
+
+test "a run that's missed for one above a marked run names that one" {
+  expect report_on(mountain_of(marked_middle)) == """
+    INCOMPLETE: 2 of 3 open runs will NOT be cleared.
+
+    Runs missed
+      Upper: nobody can get to A by open runs and running lifts
+      Lower: it's fed by Upper, which is missed
+
+    Ben: at C, with no run to clear
+
+    """
+}
+
 test "names every missed run, however many there are" {
   names = List.filled_by(500, index => "R{index}")
   text = report_on(mountain_of(names.map(name => "run {name}: A -> B, 1 min").join("\n")))
@@ -153,6 +188,9 @@ test "names every missed run, however many there are" {
 }
 
 expect report_on(mountain_of("run X: A -> B, 1 min\nclosed run X")) == "COMPLETE: no run is open.\n"
+
+expect report_on(mountain_of("run X: A -> B, 1 min\ncleared run X"))
+  == "COMPLETE: 1 open run, all already cleared.\n"
 
 test "the second line is there even if no run is open, unless nobody moves" {
   closed = "base B\nrun X: A -> B, 1 min\nclosed run X\nlift Tow: C -> B, 4 min, stops 16:04"
@@ -177,4 +215,17 @@ test "each open run is printed once, as cleared or as missed" (seed: u32) {
   }
 
   expect text.starts_with("COMPLETE") == (text.count("CLEAR  ") == mountain.runs.size)
+}
+
+test "each open run is marked, or else is printed once, as cleared or as missed" (seed: u32) {
+  set_time_limit(120s)
+  mountain = with_random_marks(random_mountain(seed, max_runs: 8, max_patrollers: 3), seed)
+  text = report_on(mountain)
+  for run in mountain.runs {
+    expect text.count("CLEAR  {run.name} ") + text.count("\n  {run.name}: ")
+      == if run.is_marked { 0 } else { 1 }
+  }
+
+  unmarked = mountain.runs.count(run => not run.is_marked)
+  expect text.starts_with("COMPLETE") == (text.count("CLEAR  ") == unmarked)
 }
