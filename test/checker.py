@@ -32,12 +32,13 @@ def counted(count, noun):
 class Day:
     """The open runs, the open lifts and the patrollers, each by name. Junction 7 is named J7.
 
-    `homes` has the base of each patroller whose line names one.
+    `homes` has the base of each patroller whose line names one, and `marked` has the open runs that
+    are marked as cleared.
     """
 
-    def __init__(self, runs, lifts, patrollers, bases=(), homes=()):
+    def __init__(self, runs, lifts, patrollers, bases=(), homes=(), marked=()):
         self.runs, self.lifts, self.patrollers = runs, lifts, patrollers
-        self.bases, self.homes = bases, dict(homes)
+        self.bases, self.homes, self.marked = bases, dict(homes), set(marked)
         self.links_from = collections.defaultdict(list)
         for link in [*runs.values(), *lifts.values()]:
             self.links_from[link.source].append(link)
@@ -52,9 +53,17 @@ class Day:
             yield f"patroller {name}: J{junction}, starts {show(starts)}{home}"
         for base in self.bases:
             yield f"base J{base}"
+        for name in sorted(self.marked):
+            yield f"cleared run {name}"
 
     def feeders(self, junction):
-        return [name for name, run in self.runs.items() if run.target == junction]
+        """The unmarked runs that end at the junction, or lead to it by marked runs alone."""
+        above, size = {junction}, 0
+        while size < len(above):
+            size = len(above)
+            above |= {self.runs[m].source for m in self.marked if self.runs[m].target in above}
+        into = [name for name, run in self.runs.items() if run.target in above]
+        return [name for name in into if name not in self.marked]
 
     def arrivals(self, people):
         """Returns the earliest arrival at each junction, from any of the (junction, time) pairs."""
@@ -144,6 +153,7 @@ def check_route(day, who, rows, cleared):
 
 def check_clearing(day, who, row, arrived, cleared):
     name, _, *notes = row.cells
+    assert name not in day.marked, row
     feeders = day.feeders(day.runs[name].source)
     assert all(feeder in cleared for feeder in feeders), row
     assert row.start == max([arrived] + [cleared[feeder].end for feeder in feeders]), row
@@ -216,7 +226,7 @@ def check_plan(day, text):
             stranded[who] = end
     assert under_it == home_lines(day, routes, stranded), under_it
 
-    missed = day.runs.keys() - cleared.keys()
+    missed = day.runs.keys() - day.marked - cleared.keys()
     finish = max((clearing.end for clearing in cleared.values()), default=None)
     open_runs = counted(len(day.runs), "open run")
     if missed:
@@ -226,6 +236,8 @@ def check_plan(day, text):
         assert headline == "INCOMPLETE: no run is missed, but not everyone can get home."
     elif cleared:
         assert headline == f"COMPLETE: {open_runs}, all cleared by {show(finish)}."
+    elif day.runs:
+        assert headline == f"COMPLETE: {open_runs}, all already cleared."
     else:
         assert headline == "COMPLETE: no run is open."
     moving = [minutes_moving(rows) for rows in routes.values()]

@@ -3,7 +3,7 @@
 
 Runs and lifts are closed, people start at different times, lifts stop too soon, some runs form
 loops and some sweeps go past midnight. Each day's lines are shuffled, and split between two files.
-Some days have bases, which not everyone can get to.
+Some days have bases, which not everyone can get to, and some have runs marked as cleared.
 """
 import collections
 import random
@@ -39,7 +39,7 @@ def close_some(rng, kind, links, lines):
     return {name: link for name, link in links.items() if name not in closed}
 
 
-def try_day(seed, junction_count, run_count, patroller_count, base_count=0):
+def try_day(seed, junction_count, run_count, patroller_count, base_count=0, marked_share=0):
     rng = random.Random(seed)
     whole = make_day(rng, junction_count, run_count, patroller_count)
     if base_count:
@@ -48,9 +48,11 @@ def try_day(seed, junction_count, run_count, patroller_count, base_count=0):
     lines = [f"junction J{junction}" for junction in range(junction_count)] + list(whole.lines())
     runs = close_some(rng, "run", whole.runs, lines)
     lifts = close_some(rng, "lift", whole.lifts, lines)
+    marked = [name for name in whole.runs if marked_share and rng.random() < marked_share]
+    lines += [f"cleared run {rng.choice([name, name.lower()])}" for name in marked]
     rng.shuffle(lines)
     split = rng.randint(0, len(lines))
-    day = Day(runs, lifts, whole.patrollers, whole.bases, whole.homes)
+    day = Day(runs, lifts, whole.patrollers, whole.bases, whole.homes, runs.keys() & marked)
     return plan_and_check(day, [lines[:split], lines[split:]])
 
 
@@ -65,10 +67,16 @@ outcomes += [
     for seed in range(400, 700)
 ]
 outcomes += [try_day(seed, 16, 60, 10, base_count=2) for seed in range(2)]
+outcomes += [
+    try_day(seed, sizes.randint(2, 9), sizes.randint(1, 16), sizes.randint(0, 5), seed % 3, 0.5)
+    for seed in range(700, 1000)
+]
+outcomes += [try_day(seed, 16, 60, 10, seed, marked_share=0.5) for seed in range(2)]
 
 # The days have to bring out each kind of line, or part of the check would never run.
 PHRASES = ["no run is open", "in a loop", "fed by", "nobody can", "get anyone", "), ", "24:"]
 PHRASES += ["Everyone is", "NO WAY", "not everyone", "nobody could", "and get home", "clears 0"]
+PHRASES += ["already cleared"]
 seen = collections.Counter()
 for outcome in outcomes:
     seen["complete"] += not outcome.missed

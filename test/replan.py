@@ -1,0 +1,42 @@
+#!/usr/bin/env python3
+"""Plans resorts again partway through their sweeps, and checks the printed plans.
+
+The rest of the first plan is still possible, so a complete plan is known to exist. The largest
+resort is also planned with runs marked at random, so that many unmarked runs lie above marked ones.
+"""
+import random
+
+from checker import Day, Patroller, find_clearings, read_row
+from resorts import START, make_day
+from stranded import timed_plan
+
+
+def rest_of(day, text, time):
+    """Everyone ends the leg that they're on at that time, and what they've cleared is marked."""
+    done = {}
+    for section in text.split("\n\n")[1:]:
+        heading, *lines = section.splitlines()
+        legs = [row for row in map(read_row, lines) if row.verb != "wait"]
+        done[heading.partition(":")[0]] = [leg for leg in legs if leg.start < time]
+
+    team = dict(day.patrollers)
+    for who, legs in done.items():
+        if legs:
+            team[who] = Patroller(int(legs[-1].cells[1].rpartition("J")[2]), legs[-1].end)
+    return Day(day.runs, day.lifts, team, marked=find_clearings(done))
+
+
+def expect_complete(day):
+    outcome, seconds = timed_plan(day)
+    print(f"{len(day.marked)} marked, {seconds:.1f} s:", outcome.text.partition("\n")[0], flush=True)
+    assert not outcome.missed
+    return outcome
+
+
+for size in [(15, 30, 5), (45, 150, 25), (450, 1000, 100)]:
+    day = make_day(0, *size)
+    first = expect_complete(day)
+    expect_complete(rest_of(day, first.text, (START + first.finish) // 2))
+
+rng = random.Random(0)
+expect_complete(Day(day.runs, day.lifts, day.patrollers, marked=rng.sample(list(day.runs), 500)))
