@@ -1,5 +1,6 @@
 // Turns a list of who clears what into times. Given that list, it's never worse to do everything
 // as early as possible, so the search only has to choose the list.
+import hint
 import ./clock { Time }
 import ./mountain { JunctionId, Mountain, PatrollerId, Run, RunId }
 import ./travel { Travel }
@@ -94,6 +95,7 @@ pub fn assign(mountain: Mountain, marks: Marks, travel: Travel, edit jobs: [Job]
   // can get there any more.
   var safe_at = List<Time?>.filled(mountain.junctions.size, 0)
   var missed = mountain.runs.size - marks.count, finish: Time = 0, refusals = 0
+  has_marks = marks.count > 0
 
   for edit job in jobs {
     run = mountain.runs[job.run]
@@ -101,7 +103,7 @@ pub fn assign(mountain: Mountain, marks: Marks, travel: Travel, edit jobs: [Job]
     :taken(offer) = answer else {
       job.patroller = none
       safe_at[Int(run.bottom)] = none
-      for top in marks.onward[Int(run.bottom)] { safe_at[Int(top)] = none }
+      if has_marks { marks.hold_back(edit safe_at, run.bottom, none) }
 
       // Nothing comes back into reach, so the team needn't be asked about this top again.
       if answer is :out_of_reach { safe_at[Int(run.top)] = none } else { refusals += 1 }
@@ -119,10 +121,7 @@ pub fn assign(mountain: Mountain, marks: Marks, travel: Travel, edit jobs: [Job]
     }
 
     if edit safe_at[Int(run.bottom)] is some(time) { time = max(time, end) }
-    for top in marks.onward[Int(run.bottom)] {
-      if edit safe_at[Int(top)] is some(time) { time = max(time, end) }
-    }
-
+    if has_marks { marks.hold_back(edit safe_at, run.bottom, end) }
     missed -= 1
     finish = max(finish, end)
   }
@@ -136,6 +135,15 @@ pub fn assign(mountain: Mountain, marks: Marks, travel: Travel, edit jobs: [Job]
   }
 
   (Score { missed, finish, last_leg, strain }, refusals)
+}
+
+// Makes the tops onward from a run's bottom wait until it ends, or for good if it's missed.
+fn Marks.hold_back(self, edit safe_at: [Time?], bottom: JunctionId, end: Time?) {
+  hint.no_inline()  // Inlined, it slows the loop in `assign` even when there are no marks.
+  for top in @onward[Int(bottom)] {
+    edit safe = safe_at[Int(top)]
+    safe = if safe is some(a) and end is some(b) { max(a, b) } else { none }
+  }
 }
 
 fn ask_team(

@@ -200,6 +200,7 @@ fn trade(edit jobs: [Job], a: PatrollerId?, b: PatrollerId?) {
 // Moves a job past the others as far as `to`. Runs that must stay before or after it go along.
 fn move_job(mountain: Mountain, marks: Marks, edit jobs: List<Job>, from: Size, to: Size) {
   is_later = from < to
+  has_marks = marks.count > 0
   var is_linked = List.filled(mountain.junctions.size, false)
   var moved = List<Job>(), free: Int = from
   direction = if is_later { 1 } else { -1 }
@@ -207,13 +208,14 @@ fn move_job(mountain: Mountain, marks: Marks, edit jobs: List<Job>, from: Size, 
     job = jobs[from + direction * distance]
     run = mountain.runs[job.run]
     (near, far) = if is_later { (run.top, run.bottom) } else { (run.bottom, run.top) }
-    onward = marks.onward[Int(run.bottom)]
     if distance == 0
         or is_linked[Int(near)]
-        or (not is_later and onward.any(top => is_linked[Int(top)])) {
+        or (has_marks
+          and not is_later
+          and marks.onward[Int(near)].any(top => is_linked[Int(top)])) {
       is_linked[Int(far)] = true
-      if is_later {
-        for top in onward { is_linked[Int(top)] = true }
+      if has_marks and is_later {
+        for top in marks.onward[Int(far)] { is_linked[Int(top)] = true }
       }
 
       moved.push(job)
