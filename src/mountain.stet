@@ -63,16 +63,85 @@ pub fn Mountain.catchment(self, junction: JunctionId) -> List<JunctionId> {
   claim every other: JunctionId { result.has(other) == @spills(other, junction) }
 
   var found: List<JunctionId> = [junction], next = 0
+  proof spills_to_itself(self, junction)
   while next < found.size {
+    invariant found.has(junction) and every each in found { @spills(each, junction) }
+    invariant 0 <= next <= found.size
+    invariant every done in 0..next { has_tops(found, @runs, found[done]) }
+
     below = found[next]
-    for run in @runs {
-      if run.is_marked and run.bottom == below { found.push_unique(run.top) }
+    for id, run in @runs {
+      invariant found.has(junction) and every each in found { @spills(each, junction) }
+      invariant next < found.size and found[next] == below
+      invariant every done in 0..next { has_tops(found, @runs, found[done]) }
+      invariant has_tops(found, @runs[..id], below)
+
+      if run.is_marked and run.bottom == below {
+        proof spills_from_the_top(self, id, junction)
+        found.push_unique(run.top)
+      }
     }
 
     next += 1
   }
 
+  prove every other: JunctionId {
+    every way: Descent {
+      if is_marked_way(self, way.runs, other, junction) { found.has(other) }
+    }
+  } by {
+    no_way_is_overlooked(self, found, way.runs, other, junction)
+  }
+
   found
+}
+
+// The top of each marked run into `bottom` has been found.
+spec fn has_tops(found: [JunctionId], runs: [Run], bottom: JunctionId) -> Bool {
+  every run in runs {
+    if run.is_marked and run.bottom == bottom { found.has(run.top) }
+  }
+}
+
+proof fn no_way_is_overlooked(
+  mountain: Mountain,
+  found: [JunctionId],
+  way: [Size],
+  from: JunctionId,
+  to: JunctionId,
+) {
+  require found.has(to), every each in found { has_tops(found, mountain.runs, each) }
+  claim if is_marked_way(mountain, way, from, to) { found.has(from) }
+
+  if way.size > 0 and mountain.runs.get(way[0]) is some(run) {
+    no_way_is_overlooked(mountain, found, way[1..], run.bottom, to)
+  }
+}
+
+pub proof fn spills_to_itself(mountain: Mountain, junction: JunctionId) {
+  claim mountain.spills(junction, junction)
+
+  by_way_of(mountain, Descent { runs: [] }, junction, junction)
+}
+
+pub proof fn spills_from_the_top(mountain: Mountain, run: Size, to: JunctionId) {
+  require run < mountain.runs.size, mountain.runs[run].is_marked
+  require mountain.spills(mountain.runs[run].bottom, to)
+  claim mountain.spills(mountain.runs[run].top, to)
+
+  prove every way: Descent {
+    if is_marked_way(mountain, way.runs, mountain.runs[run].bottom, to) {
+      mountain.spills(mountain.runs[run].top, to)
+    }
+  } by {
+    prove ([run] + way.runs)[1..] == way.runs
+    by_way_of(mountain, Descent { runs: [run] + way.runs }, mountain.runs[run].top, to)
+  }
+}
+
+proof fn by_way_of(mountain: Mountain, way: Descent, from: JunctionId, to: JunctionId) {
+  require is_marked_way(mountain, way.runs, from, to)
+  claim mountain.spills(from, to)
 }
 
 // The junctions, with an edge for each run.

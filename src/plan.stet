@@ -3,7 +3,10 @@
 part reach
 
 import ./clock { Time }
-import ./mountain { JunctionId, Lift, LiftId, Mountain, Patroller, PatrollerId, Run, RunId }
+import ./mountain {
+  JunctionId, Lift, LiftId, Mountain, Patroller, PatrollerId, Run, RunId, spills_from_the_top,
+  spills_to_itself,
+}
 
 // To `ski` a run is only to travel down it.
 pub type Action = clear(RunId) | ski(RunId) | ride(LiftId)
@@ -177,7 +180,8 @@ spec fn is_descent(mountain: Mountain, descent: [Size]) -> Bool {
 }
 
 // The harm that the order is there to prevent: when someone starts to clear a run, there's no
-// uncleared run, however far above it, from which a stray skier could still come down.
+// run, however far above it, that's neither marked nor cleared. It makes no difference if the runs
+// in between are marked, since a stray skier could still come down those.
 pub proof fn nobody_is_left_above(plan: Plan, descent: [Size], who: Size, step: Size) {
   require descent.size > 1, is_descent(plan.mountain, descent)
   require who < plan.routes.size, step < plan.routes[who].size
@@ -185,15 +189,48 @@ pub proof fn nobody_is_left_above(plan: Plan, descent: [Size], who: Size, step: 
   claim plan.mountain.runs[descent[0]].is_marked
     or is_cleared_by(plan.routes, descent[0], plan.routes[who][step].start)
 
-  cleared_from_the_top(plan, descent[..descent.size - 1], plan.routes[who][step].start)
+  spec leg = plan.routes[who][step]
+  spills_to_itself(plan.mountain, leg.from)
+  prove is_swept_from(plan, leg.from, leg.start)
+  cleared_from_the_top(plan, descent[..descent.size - 1], leg.start)
+}
+
+// By that time, someone has started to clear a run from the junction, or from one that it spills
+// to.
+spec fn is_swept_from(plan: Plan, junction: JunctionId, time: Int) -> Bool {
+  any route in plan.routes {
+    any leg in route {
+      leg.action is :clear(_) and leg.start <= time and plan.mountain.spills(junction, leg.from)
+    }
+  }
 }
 
 proof fn cleared_from_the_top(plan: Plan, descent: [Size], time: Int) {
   require descent.size > 0, is_descent(plan.mountain, descent)
-  require is_cleared_by(plan.routes, descent[descent.size - 1], time)
-  claim is_cleared_by(plan.routes, descent[0], time)
+  require is_swept_from(plan, plan.mountain.runs[descent[descent.size - 1]].bottom, time)
+  claim is_swept_from(plan, plan.mountain.runs[descent[0]].top, time)
+  claim plan.mountain.runs[descent[0]].is_marked or is_cleared_by(plan.routes, descent[0], time)
 
   if descent.size > 1 { cleared_from_the_top(plan, descent[1..], time) }
+  one_run_up(plan, descent[0], time)
+}
+
+proof fn one_run_up(plan: Plan, id: Size, time: Int) {
+  require id < plan.mountain.runs.size, is_swept_from(plan, plan.mountain.runs[id].bottom, time)
+  claim is_swept_from(plan, plan.mountain.runs[id].top, time)
+  claim plan.mountain.runs[id].is_marked or is_cleared_by(plan.routes, id, time)
+
+  spec run = plan.mountain.runs[id]
+  if run.is_marked {
+    prove every to: JunctionId {
+      if plan.mountain.spills(run.bottom, to) { plan.mountain.spills(run.top, to) }
+    } by {
+      spills_from_the_top(plan.mountain, id, to)
+    }
+  } else {
+    prove is_cleared_by(plan.routes, id, time)
+    spills_to_itself(plan.mountain, run.top)
+  }
 }
 
 // Returns none if the routes break a rule.
