@@ -66,16 +66,12 @@ pub fn Mountain.catchment(self, junction: JunctionId) -> List<JunctionId> {
   proof spills_to_itself(self, junction)
   while next < found.size {
     invariant found.has(junction) and every each in found { @spills(each, junction) }
-    invariant 0 <= next <= found.size
-    invariant every done in 0..next { has_tops(found, @runs, found[done]) }
+
+    // So when the loop ends, no marked run leads in from a junction that hasn't been found.
+    invariant next <= found.size and every done in found[..next] { has_tops(found, @runs, done) }
 
     below = found[next]
     for id, run in @runs {
-      invariant found.has(junction) and every each in found { @spills(each, junction) }
-      invariant next < found.size and found[next] == below
-      invariant every done in 0..next { has_tops(found, @runs, found[done]) }
-      invariant has_tops(found, @runs[..id], below)
-
       if run.is_marked and run.bottom == below {
         proof spills_from_the_top(self, id, junction)
         found.push_unique(run.top)

@@ -191,7 +191,6 @@ pub proof fn nobody_is_left_above(plan: Plan, descent: [Size], who: Size, step: 
 
   spec leg = plan.routes[who][step]
   spills_to_itself(plan.mountain, leg.from)
-  prove is_swept_from(plan, leg.from, leg.start)
   cleared_from_the_top(plan, descent[..descent.size - 1], leg.start)
 }
 
@@ -228,7 +227,6 @@ proof fn one_run_up(plan: Plan, id: Size, time: Int) {
       spills_from_the_top(plan.mountain, id, to)
     }
   } else {
-    prove is_cleared_by(plan.routes, id, time)
     spills_to_itself(plan.mountain, run.top)
   }
 }
