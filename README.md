@@ -42,6 +42,21 @@ missed sooner than strand someone. The second line is then one of these:
 Those who are named had no way home from the start. They may still clear runs, so the line says
 where they end up, and the plan is `INCOMPLETE`. With no base, a route ends at its last run.
 
+## Planning again partway through
+Give everyone's new place and starting time, and mark each run that has been swept:
+
+    cleared run Headwall
+
+A marked run is still open, so anyone may ski it to get somewhere. It gets no `CLEAR` row, isn't
+missed, and nobody waits for it. The first line counts it among the open runs, and `all cleared by`
+is the end of this plan's last clearing. If every open run is marked, a complete plan begins:
+
+    COMPLETE: 3 open runs, all already cleared.
+
+If a run above a marked one isn't marked, the runs below still wait for it, since a stray skier could
+come down through the marked run. The marked run itself isn't swept again, so leave its mark off if
+someone could have got onto it since.
+
 ## The files
 Give any number of text files, which are read as one. Their lines can be in any order:
 
@@ -55,11 +70,13 @@ Give any number of text files, which are read as one. Their lines can be in any 
     patroller Ben: Summit, starts 16:00, home Midway
     closed run Headwall
     closed lift Summit Chair
+    cleared run Headwall
 
 - Every junction has to be declared, so that a typo can't hide that one run feeds another.
 - Any number of junctions can be bases. A patroller's home is any base, unless their line names one.
 - A run goes from its top to its bottom. If another run joins or leaves it partway, put a junction
   there, and write its parts as runs with their own names.
+- A run that's both closed and marked as cleared is simply closed.
 - A lift goes one way, and a ride has to end by the time it stops.
 - Durations are whole minutes, from 1 to 1440. Times are 24-hour HH:MM, and go on past midnight as
   24:10.
@@ -81,16 +98,17 @@ NOTES.md).
 On four cores, 30 runs take under a second, 350 about 4 seconds and 1,000 about 6. When runs are
 being missed it takes up to about seven times as long. Bases make a large resort take up to about
 twice as long. To keep to that, the search is cut shorter when runs are being missed so that people
-can get home, and `--effort` lengthens it again.
+can get home, and `--effort` lengthens it again. Planning 1,000 runs again partway through takes up to
+about 10 seconds, or 30 to 40 if hundreds of marked runs lie below unmarked ones.
 
 ## What's proved, and what's tested
 The search isn't proved. **Its routes are checked on every run** before anything is printed, and the
 program stops if they fail. That check (src/plan.stet and src/reach.stet) is **proved** to accept
 exactly the routes in which:
 - nobody is on a lift after it has stopped;
-- nobody starts to clear a run until each open run that feeds it has been cleared to its bottom, and
-  skiing a run for travel doesn't count;
-- no run is cleared twice;
+- nobody starts to clear a run until each open, unmarked run that feeds it, directly or by way of
+  marked runs, has been cleared to its bottom, and skiing a run for travel doesn't count;
+- no run is cleared twice, and no marked run is cleared again;
 - each route begins where its patroller does and no earlier, and each leg follows on from the last,
   along an open run or lift, taking its full time;
 - if there's a base, everyone ends at their home, unless no open runs and running lifts could have
@@ -98,9 +116,11 @@ exactly the routes in which:
 
 Also **proved**, and where each proof stops:
 - When someone starts to clear a run, every run that leads down to it by open runs, however far
-  above, has been cleared. A closed run or a lift in between breaks that chain.
-- A plan's list of missed runs has exactly the open runs that nobody clears, each once. If there's a
-  base, its list of the stranded has exactly those who don't end at home, in the routes' order.
+  above, is marked or has been cleared. A closed run or a lift in between breaks that chain, but a
+  marked run doesn't.
+- A plan's list of missed runs has exactly the open runs that aren't marked and that nobody clears,
+  each once. If there's a base, its list of the stranded has exactly those who don't end at home, in
+  the routes' order.
 - Unless the options or a file are refused, the whole mountain that was read is planned. What's
   printed begins with `COMPLETE`, and the exit code is 0, if both lists are empty. Otherwise it
   begins with `INCOMPLETE`, everything on them is named, and the code is 1. If printing fails, the
@@ -108,23 +128,26 @@ Also **proved**, and where each proof stops:
   two lines are only tested.
 - Apart from waits, a route has as many rows as legs, and as many `CLEAR` rows as runs that it
   clears. Each of those runs has a `CLEAR` row that names it, and every feeder that someone else
-  clears, with that person. This proof stops at the row's cells. That `after` names nothing more,
-  the other cells, the order of the rows and their way into the printed text are only tested.
+  clears, with that person, even beyond marked runs. This proof stops at the row's cells. That
+  `after` names nothing more, the other cells, the order of the rows and their way into the printed
+  text are only tested.
 - A warning is made for each lift that stops over twelve hours after anyone starts, and there are no
   more than those. The rest of its words, and printing it, are only tested.
 
 All of these take the mountain as it was read. **Only tested:**
-- Reading the files, including leaving out what's closed.
+- Reading the files, including leaving out what's closed, and which runs are marked.
 - That the search's routes pass the check, and that travel, including the way home, takes the
   quickest way.
-- How good the plans are. On 300 small mountains, with and without bases, the search matches one
-  that tries everything. On five resorts of 60 to 150 runs, the minutes until the finish have to
-  stay within 2% of recorded results in total, and the measure of work within 4%. Those results are
-  the search's own, so they show when it gets worse, and not how near it is to the best plan.
+- How good the plans are. On 300 small mountains, with and without bases, and 300 with marked runs,
+  the search matches one that tries everything. On five resorts of 60 to 150 runs, the minutes until
+  the finish have to stay within 2% of recorded results in total, and the measure of work within 4%.
+  Those results are the search's own, so they show when it gets worse, and not how near it is to the
+  best plan.
 
 Scripts run the built program, and test/checker.py rechecks every line that it prints.
-test/resorts.py has resorts of up to 1,000 runs, and test/odd_days.py has 700 days with closures,
-different starting times, loops and missed runs, 300 of them with bases. test/outlying.py has runs
-that take a long ride to reach. test/bowls.py has back bowls whose lifts stop early, and times a day
-with and without its base. test/stranded.py times a day on which the lifts stop too soon, and
-slow/stranded.py, which is run by hand, times more of both kinds.
+test/resorts.py has resorts of up to 1,000 runs, and test/odd_days.py has 1,000 days with closures,
+different starting times, loops and missed runs, 500 of them with bases and 300 with marked runs.
+test/replan.py plans resorts again halfway through. test/outlying.py has runs that take a long ride
+to reach. test/bowls.py has back bowls whose lifts stop early, and times a day with and without its
+base. test/stranded.py times a day on which the lifts stop too soon, and slow/stranded.py, which is
+run by hand, times more of both kinds.
