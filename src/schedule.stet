@@ -1,6 +1,5 @@
 // Turns a list of who clears what into times. Given that list, it's never worse to do everything
 // as early as possible, so the search only has to choose the list.
-import hint
 import ./clock { Time }
 import ./mountain { JunctionId, Mountain, PatrollerId, Run, RunId }
 import ./travel { Travel }
@@ -89,13 +88,27 @@ fn descent_from(run: Run, marks: Marks, descent: [Int]) -> Int {
 // run above it was missed. Returns the score, and how many jobs would strand all who can reach
 // them.
 pub fn assign(mountain: Mountain, marks: Marks, travel: Travel, edit jobs: [Job]) -> (Score, Int) {
+  // The search spends its time here, so a day with no marks gets a copy that never looks for them.
+  if marks.count == 0 {
+    return time_jobs(mountain, marks, travel, edit jobs, has_marks: false)
+  }
+
+  time_jobs(mountain, marks, travel, edit jobs, has_marks: true)
+}
+
+inline fn time_jobs(
+  mountain: Mountain,
+  marks: Marks,
+  travel: Travel,
+  edit jobs: [Job],
+  has_marks: Bool,
+) -> (Score, Int) {
   var team = mountain.patrollers.map(p => Progress { junction: p.junction, free_at: p.starts })
 
   // When all the runs into each junction are clear. It's none if one of them was missed, or nobody
   // can get there any more.
   var safe_at = List<Time?>.filled(mountain.junctions.size, 0)
   var missed = mountain.runs.size - marks.count, finish: Time = 0, refusals = 0
-  has_marks = marks.count > 0
 
   for edit job in jobs {
     run = mountain.runs[job.run]
@@ -139,14 +152,13 @@ pub fn assign(mountain: Mountain, marks: Marks, travel: Travel, edit jobs: [Job]
 
 // Makes the tops onward from a run's bottom wait until it ends, or for good if it's missed.
 fn Marks.hold_back(self, edit safe_at: [Time?], bottom: JunctionId, end: Time?) {
-  hint.no_inline()  // Inlined, it slows the loop in `assign` even when there are no marks.
   for top in @onward[Int(bottom)] {
     edit safe = safe_at[Int(top)]
     safe = if safe is some(a) and end is some(b) { max(a, b) } else { none }
   }
 }
 
-fn ask_team(
+inline fn ask_team(
   travel: Travel,
   team: [Progress],
   preferred: PatrollerId?,
