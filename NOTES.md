@@ -2,8 +2,8 @@
 
 ## Open questions
 - **What if a run is marked as cleared, but one above it isn't?** Say that Upper feeds Middle, which
-  feeds Lower, and only Middle is marked. Lower needn't wait for Middle. But Middle is still open, so
-  a stray skier on Upper could come down it behind whoever clears Lower. So rule 2 is kept: Lower
+  feeds Lower, and only Middle is marked. Lower needn't wait for Middle. But Middle is still open,
+  so a stray skier on Upper could come down it behind whoever clears Lower. So rule 2 is kept: Lower
   waits for Upper, and is missed if Upper is. Likewise a loop is only broken by marking all of it.
 - **Should Middle then be swept again, or get a warning?** That skier could also stop on Middle. The
   mark is taken at its word, so the plan can be COMPLETE without anyone going down Middle.
@@ -65,8 +65,8 @@ These apply only when there's a base. With none, a route ends at its last run.
 - Straight after their last run, or at their starting time if they have none, each patroller takes
   the quickest way home. It counts as minutes on the move.
 - Someone who has no way home from the start may still clear runs, and stops after the last one.
-- Someone who never had a way home can't lose it. So if they can reach a missed run's top, its reason
-  is "no way was found to clear it and get home", and never "nobody could get home".
+- Someone who never had a way home can't lose it. So if they can reach a missed run's top, its
+  reason is "no way was found to clear it and get home", and never "nobody could get home".
 - The best plan misses the fewest runs, then ends its last clearing first, then ends the last leg of
   any route first, and then has the least and most even work.
 - The second line names everyone with no way home, and where they end up. If there's nobody to name,

@@ -53,9 +53,9 @@ is the end of this plan's last clearing. If every open run is marked, a complete
 
     COMPLETE: 3 open runs, all already cleared.
 
-If a run above a marked one isn't marked, the runs below still wait for it, since a stray skier could
-come down through the marked run. The marked run itself isn't swept again, so leave its mark off if
-someone could have got onto it since.
+If a run above a marked one isn't marked, the runs below still wait for it, since a stray skier
+could come down through the marked run. The marked run itself isn't swept again, so leave its mark
+off if someone could have got onto it since.
 
 ## The files
 Give any number of text files, which are read as one. Their lines can be in any order:
@@ -98,8 +98,8 @@ NOTES.md).
 On four cores, 30 runs take under a second, 350 about 4 seconds and 1,000 about 6. When runs are
 being missed it takes up to about seven times as long. Bases make a large resort take up to about
 twice as long. To keep to that, the search is cut shorter when runs are being missed so that people
-can get home, and `--effort` lengthens it again. Planning 1,000 runs again partway through takes up to
-about 10 seconds, or 30 to 40 if hundreds of marked runs lie below unmarked ones.
+can get home, and `--effort` lengthens it again. Planning 1,000 runs again partway through takes up
+to about 10 seconds, or 30 to 40 if hundreds of marked runs lie below unmarked ones.
 
 ## What's proved, and what's tested
 The search isn't proved. **Its routes are checked on every run** before anything is printed, and the
@@ -124,8 +124,8 @@ Also **proved**, and where each proof stops:
 - Unless the options or a file are refused, the whole mountain that was read is planned. What's
   printed begins with `COMPLETE`, and the exit code is 0, if both lists are empty. Otherwise it
   begins with `INCOMPLETE`, everything on them is named, and the code is 1. If printing fails, the
-  code is 3. That nothing else is named as missed or stranded, the reasons, and the rest of the first
-  two lines are only tested.
+  code is 3. That nothing else is named as missed or stranded, the reasons, and the rest of the
+  first two lines are only tested.
 - Apart from waits, a route has as many rows as legs, and as many `CLEAR` rows as runs that it
   clears. Each of those runs has a `CLEAR` row that names it, and every feeder that someone else
   clears, with that person, even beyond marked runs. This proof stops at the row's cells. That
