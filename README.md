@@ -99,7 +99,9 @@ On four cores, 30 runs take under a second, 350 about 4 seconds and 1,000 about 
 being missed it takes up to about seven times as long. Bases make a large resort take up to about
 twice as long. To keep to that, the search is cut shorter when runs are being missed so that people
 can get home, and `--effort` lengthens it again. Planning 1,000 runs again partway through takes up
-to about 10 seconds, or 30 to 40 if hundreds of marked runs lie below unmarked ones.
+to about 10 seconds. It takes longer if hundreds of marked runs lie below unmarked ones: about 25
+seconds with 900 marked at random, and 80 with a chain of 500 that each have an unmarked run beside
+them.
 
 ## What's proved, and what's tested
 The search isn't proved. **Its routes are checked on every run** before anything is printed, and the
