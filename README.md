@@ -104,47 +104,43 @@ seconds with 900 marked at random, and 80 with a chain of 500 that each have an 
 them.
 
 ## What's proved, and what's tested
-The search isn't proved. **Its routes are checked on every run** before anything is printed, and the
+The search isn't proved. **Its routes are checked every time** before anything is printed, and the
 program stops if they fail. That check (src/plan.stet and src/reach.stet) is **proved** to accept
-exactly the routes in which:
-- nobody is on a lift after it has stopped;
-- nobody starts to clear a run until each open, unmarked run that feeds it, directly or by way of
-  marked runs, has been cleared to its bottom, and skiing a run for travel doesn't count;
-- no run is cleared twice, and no marked run is cleared again;
-- each route begins where its patroller does and no earlier, and each leg follows on from the last,
-  along an open run or lift, taking its full time;
-- if there's a base, everyone ends at their home, unless no open runs and running lifts could have
-  taken them there from where and when they start.
+exactly the routes that keep these rules:
+- Nobody is on a lift after it has stopped.
+- Nobody starts to clear a run until every open run that leads down to it, however far above, is
+  marked or has been cleared to its bottom. Skiing a run for travel doesn't count. A closed run or a
+  lift in between breaks that chain, but a marked run doesn't.
+- No run is cleared twice, and no marked run is cleared again.
+- Each route begins where its patroller starts, and no earlier. Each leg follows on from the last,
+  along an open run or lift, and takes its full time.
+- If there's a base, everyone who had a way home at their start ends at their home.
 
-Also **proved**, and where each proof stops:
-- When someone starts to clear a run, every run that leads down to it by open runs, however far
-  above, is marked or has been cleared. A closed run or a lift in between breaks that chain, but a
-  marked run doesn't.
-- A plan's list of missed runs has exactly the open runs that aren't marked and that nobody clears,
-  each once. If there's a base, its list of the stranded has exactly those who don't end at home, in
-  the routes' order.
-- Unless the options or a file are refused, the whole mountain that was read is planned. What's
-  printed begins with `COMPLETE`, and the exit code is 0, if both lists are empty. Otherwise it
-  begins with `INCOMPLETE`, everything on them is named, and the code is 1. If printing fails, the
-  code is 3. That nothing else is named as missed or stranded, the reasons, and the rest of the
-  first two lines are only tested.
-- Apart from waits, a route has as many rows as legs, and as many `CLEAR` rows as runs that it
-  clears. Each of those runs has a `CLEAR` row that names it, and every feeder that someone else
-  clears, with that person, even beyond marked runs. This proof stops at the row's cells. That
-  `after` names nothing more, the other cells, the order of the rows and their way into the printed
-  text are only tested.
-- A warning is made for each lift that stops over twelve hours after anyone starts, and there are no
-  more than those. The rest of its words, and printing it, are only tested.
+Also **proved**, unless the options or a file are refused:
+- The plan begins with `COMPLETE`, and the exit code is 0, exactly when every open run is marked or
+  cleared and, if there's a base, everyone ends at home. Otherwise it begins with `INCOMPLETE`, and
+  the code is 1. If printing fails, the code is 3.
+- An incomplete plan names every run that's missed, and everyone who doesn't get home.
+- A route has one `CLEAR` row for each run that it clears, and no others. The row names that run.
+  If someone else clears a run that feeds it, directly or through marked runs, the row names that
+  run and person too.
+- An open lift gets a warning exactly when it stops over twelve hours after someone starts.
 
-All of these take the mountain as it was read. **Only tested:**
-- Reading the files, including leaving out what's closed, and which runs are marked.
+**Only tested:**
+- Reading the files. The proofs take the times, junctions, closures and marks as they were read.
+- Printing the routes and warnings. The proofs are about the routes, rows and warnings that the
+  program makes. That they're all printed, in order and with the right times, places and lifts, is
+  only tested.
+- The rest of the plan's words: the counts and times in its first two lines, where the stranded end
+  up, and why a run is missed. Also that nothing extra is named as missed, as stranded or in an
+  `after` note.
 - That the search's routes pass the check, and that travel, including the way home, takes the
   quickest way.
-- How good the plans are. On 300 small mountains, with and without bases, and 300 with marked runs,
-  the search matches one that tries everything. On five resorts of 60 to 150 runs, the minutes until
-  the finish have to stay within 2% of recorded results in total, and the measure of work within 4%.
-  Those results are the search's own, so they show when it gets worse, and not how near it is to the
-  best plan.
+- How good the plans are. A missed run isn't proved to be impossible to clear. On 300 small
+  mountains, with and without bases, and 300 with marked runs, the search matches one that tries
+  everything. On five resorts of 60 to 150 runs, the minutes until the finish have to stay within 2%
+  of recorded results in total, and the measure of work within 4%. Those results are the search's
+  own, so they show when it gets worse, and not how near it is to the best plan.
 
 Scripts run the built program, and test/checker.py rechecks every line that it prints.
 test/resorts.py has resorts of up to 1,000 runs, and test/odd_days.py has 1,000 days with closures,
