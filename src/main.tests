@@ -445,3 +445,69 @@ test "a bad mark is refused, with its file and line" with scenarios {
   )
   expect_result(two_faces, today, refusal("sweep: today.txt:{mistake}\n"))
 }
+
+const three_pitches = """
+  junction Summit
+  junction Saddle
+  junction Midway
+  junction Village
+  run Upper: Summit -> Saddle, 8 min
+  run Middle: Saddle -> Midway, 5 min
+  run Lower: Midway -> Village, 5 min
+  """
+
+fn below_upper(name: Str) -> Text {
+  "sweep: warning: {name} is marked as cleared, but that doesn't count, since Upper leads down to "
+    + "it and isn't marked.\n"
+}
+
+test "a run that's marked below an unmarked one is cleared again, with a warning" with scenarios {
+  today = """
+    cleared run Middle
+    cleared run Lower
+    patroller Ana: Summit, starts 16:00
+    """
+  stdout = """
+    COMPLETE: 3 open runs, all cleared by 16:18.
+
+    Ana: clears 3 runs, 18 min on the move, ends at Village
+      16:00-16:08  CLEAR  Upper   Summit -> Saddle
+      16:08-16:13  CLEAR  Middle  Saddle -> Midway
+      16:13-16:18  CLEAR  Lower   Midway -> Village
+
+    """
+  stderr = below_upper("Middle") + below_upper("Lower")
+  expect_result(three_pitches, today, CommandResult { stdout, stderr })
+}
+
+test "a mark below a missed run doesn't count, but one below a closed run does" with scenarios {
+  mountain = """
+    junction Summit
+    junction Knob
+    junction Saddle
+    junction Midway
+    junction Village
+    run Upper: Summit -> Saddle, 8 min
+    run Middle: Saddle -> Midway, 5 min
+    run Chute: Summit -> Knob, 2 min
+    run Glade: Knob -> Village, 6 min
+    """
+  today = """
+    closed run Chute
+    cleared run Glade
+    cleared run Middle
+    patroller Ana: Saddle, starts 16:00
+    """
+  stdout = """
+    INCOMPLETE: 2 of 3 open runs will NOT be cleared.
+
+    Runs missed
+      Upper: nobody can get to Summit by open runs and running lifts
+      Middle: it's fed by Upper, which is missed
+
+    Ana: at Saddle, with no run to clear
+
+    """
+  stderr = below_upper("Middle")
+  expect_result(mountain, today, CommandResult { exit_code: 1, stdout, stderr })
+}
