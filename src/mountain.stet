@@ -41,6 +41,16 @@ pub fn Mountain.runs_from(self) -> List<List<RunId>> {
   runs
 }
 
+// No unmarked run feeds a marked one. So there's none anywhere above it, from which a stray skier
+// could have come down since it was swept.
+pub spec fn Mountain.all_marks_count(self) -> Bool {
+  every above in @runs {
+    every below in @runs {
+      if below.is_marked and above.bottom == below.top { above.is_marked }
+    }
+  }
+}
+
 // Each run is marked, and begins where the one before it ends.
 spec fn is_marked_way(mountain: Mountain, way: [Size], from: JunctionId, to: JunctionId) -> Bool {
   if way.size == 0 { return from == to }

@@ -20,6 +20,7 @@ pub type Plan {
   pub readonly missed: List<RunId>,
   pub readonly stranded: List<PatrollerId>,  // Those who don't get home, if there's a base.
 }
+  claim @mountain.all_marks_count()
   claim can_be_followed(@mountain, @routes)
   claim lifts_are_running(@mountain, @routes)
   claim feeders_come_first(@mountain, @routes)
@@ -233,6 +234,7 @@ proof fn one_run_up(plan: Plan, id: Size, time: Int) {
 
 // Returns none if the routes break a rule.
 pub fn Plan.checked(mountain: Mountain, routes: [Route]) -> Plan? {
+  proved require mountain.all_marks_count()
   claim (result is not none)
     == (can_be_followed(mountain, routes)
       and lifts_are_running(mountain, routes)

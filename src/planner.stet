@@ -6,6 +6,7 @@ import ./search
 import ./travel { Travel }
 
 pub fn plan_sweep(mountain: Mountain, travel: Travel, effort: search.Effort = 1) -> Plan {
+  proved require mountain.all_marks_count()
   claim result.mountain == mountain
 
   jobs = search.best_jobs(mountain, travel, effort)

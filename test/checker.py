@@ -32,13 +32,17 @@ def counted(count, noun):
 class Day:
     """The open runs, the open lifts and the patrollers, each by name. Junction 7 is named J7.
 
-    `homes` has the base of each patroller whose line names one, and `marked` has the open runs that
-    are marked as cleared.
+    `homes` has the base of each patroller whose line names one, and `marks` has the open runs that
+    are marked as cleared. `marked` has those whose marks count, and `ignored` has the unmarked runs
+    that lead down to each of the others.
     """
 
-    def __init__(self, runs, lifts, patrollers, bases=(), homes=(), marked=()):
+    def __init__(self, runs, lifts, patrollers, bases=(), homes=(), marks=()):
         self.runs, self.lifts, self.patrollers = runs, lifts, patrollers
-        self.bases, self.homes, self.marked = bases, dict(homes), set(marked)
+        self.bases, self.homes, self.marks = bases, dict(homes), set(marks)
+        above = {name: self.leading_to(runs[name].source, self.marks) for name in self.marks}
+        self.ignored = {name: unmarked for name, unmarked in above.items() if unmarked}
+        self.marked = self.marks - self.ignored.keys()
         self.links_from = collections.defaultdict(list)
         for link in [*runs.values(), *lifts.values()]:
             self.links_from[link.source].append(link)
@@ -53,17 +57,20 @@ class Day:
             yield f"patroller {name}: J{junction}, starts {show(starts)}{home}"
         for base in self.bases:
             yield f"base J{base}"
-        for name in sorted(self.marked):
+        for name in sorted(self.marks):
             yield f"cleared run {name}"
 
-    def feeders(self, junction):
+    def leading_to(self, junction, marked):
         """The unmarked runs that end at the junction, or lead to it by marked runs alone."""
         above, size = {junction}, 0
         while size < len(above):
             size = len(above)
-            above |= {self.runs[m].source for m in self.marked if self.runs[m].target in above}
+            above |= {self.runs[m].source for m in marked if self.runs[m].target in above}
         into = [name for name, run in self.runs.items() if run.target in above]
-        return [name for name in into if name not in self.marked]
+        return [name for name in into if name not in marked]
+
+    def feeders(self, junction):
+        return self.leading_to(junction, self.marked)
 
     def arrivals(self, people):
         """Returns the earliest arrival at each junction, from any of the (junction, time) pairs."""
@@ -244,6 +251,16 @@ def check_plan(day, text):
     return Outcome(text, missed, finish, moving, stranded)
 
 
+def check_warnings(day, text):
+    warning = (
+        r"sweep: warning: (.+) is marked as cleared, but that doesn't count, "
+        r"since (.+) leads down to it and isn't marked\."
+    )
+    matches = [re.fullmatch(warning, line) for line in text.splitlines()]
+    assert all(matches) and sorted(match[1] for match in matches) == sorted(day.ignored), text
+    assert all(match[2] in day.ignored[match[1]] for match in matches), text
+
+
 def plan_and_check(day, files, options=()):
     """Plans the day from these lists of lines. If the plan is wrong, it's printed with them."""
     names = [f"{index}.txt" for index in range(len(files))]
@@ -254,7 +271,7 @@ def plan_and_check(day, files, options=()):
     command = [os.environ["PROGRAM"], *options, *names]
     result = subprocess.run(command, capture_output=True, text=True)
     try:
-        assert not result.stderr, result.stderr
+        check_warnings(day, result.stderr)
         outcome = check_plan(day, result.stdout)
         assert result.returncode == (1 if outcome.missed or outcome.stranded else 0), result.returncode
     except Exception:

@@ -1,26 +1,32 @@
 #!/usr/bin/env python3
-"""Checks that a day with many marks doesn't take longer to plan.
+"""Checks that marks that don't count change neither the plan nor how long it takes.
 
-It compares processor time with the same day's without the marks, so any machine will do.
+It compares processor time with the same day's without those marks, so any machine will do.
 """
 import random
 
-from checker import Day
+from checker import Day, Link
 from resorts import START, make_day
-from stranded import timed_plan
+from stranded import one_lift_day, timed_plan
 
-# The search has no more work to do, so this is all for a busy machine.
+# The search has the same work to do, so this is all for a busy machine.
 MAX_SLOWDOWN = 1.5
 
 
-def check_marks(day, marked):
-    outcome, seconds = timed_plan(Day(day.runs, day.lifts, day.patrollers, marked=marked))
-    _, usual = timed_plan(day)
+def check_marks(day, marks):
+    given = Day(day.runs, day.lifts, day.patrollers, marks=marks)
+    outcome, seconds = timed_plan(given)
+    expected, usual = timed_plan(Day(day.runs, day.lifts, day.patrollers, marks=given.marked))
     print(f"{seconds / usual:.1f} times as long:", outcome.text.partition("\n")[0], flush=True)
-    assert seconds <= MAX_SLOWDOWN * usual
+    assert given.ignored and outcome == expected and seconds <= MAX_SLOWDOWN * usual
 
 
 resort = make_day(0, 450, 1000, 100)
 lifts = {name: lift._replace(stops=START + 30) for name, lift in resort.lifts.items()}
 at_random = random.Random(0).sample(list(resort.runs), 900)
 check_marks(Day(resort.runs, lifts, resort.patrollers), at_random)
+
+# A long ridge, written from the bottom up, with an unmarked run beside each part of it.
+ridge = {f"S{i}": Link(i, i + 1, 1) for i in reversed(range(150))}
+beside = {f"B{i}": Link(i, i + 1, 2) for i in range(150)}
+check_marks(one_lift_day({**ridge, **beside}, 150, 20), ridge)

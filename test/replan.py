@@ -23,12 +23,12 @@ def rest_of(day, text, time):
     for who, legs in done.items():
         if legs:
             team[who] = Patroller(int(legs[-1].cells[1].rpartition("J")[2]), legs[-1].end)
-    return Day(day.runs, day.lifts, team, marked=find_clearings(done))
+    return Day(day.runs, day.lifts, team, marks=find_clearings(done))
 
 
 def expect_complete(day):
     outcome, seconds = timed_plan(day)
-    print(f"{len(day.marked)} marked, {seconds:.1f} s:", outcome.text.partition("\n")[0], flush=True)
+    print(f"{len(day.marks)} marked, {seconds:.1f} s:", outcome.text.partition("\n")[0], flush=True)
     assert not outcome.missed
     return outcome
 
@@ -39,4 +39,4 @@ for size in [(15, 30, 5), (45, 150, 25), (450, 1000, 100)]:
     expect_complete(rest_of(day, first.text, (START + first.finish) // 2))
 
 rng = random.Random(0)
-expect_complete(Day(day.runs, day.lifts, day.patrollers, marked=rng.sample(list(day.runs), 500)))
+expect_complete(Day(day.runs, day.lifts, day.patrollers, marks=rng.sample(list(day.runs), 500)))
