@@ -1,18 +1,10 @@
 # Notes
 
-## Open questions
-- **What if a run is marked as cleared, but one above it isn't?** Say that Upper feeds Middle, which
-  feeds Lower, and only Middle is marked. Lower needn't wait for Middle. But Middle is still open,
-  so a stray skier on Upper could come down it behind whoever clears Lower. So rule 2 is kept: Lower
-  waits for Upper, and is missed if Upper is. Likewise a loop is only broken by marking all of it.
-- **Should Middle then be swept again, or get a warning?** That skier could also stop on Middle. The
-  mark is taken at its word, so the plan can be COMPLETE without anyone going down Middle.
-
 ## Rules that must always hold
 1. Nobody is on a lift after it has stopped.
 2. Nobody starts to clear a run until every open run that feeds into it has been cleared to its
    bottom, so a stray skier can't come down behind the sweep. A run that's marked as cleared isn't
-   waited for, but the unmarked runs that lead down through it still are.
+   waited for.
 3. Skiing a run just to get somewhere never counts as clearing it.
 4. Every open run is marked as cleared or is cleared in the plan, or else the plan says that it's
    incomplete and names exactly the runs that were missed.
@@ -22,6 +14,8 @@
    home, even if a run is missed for it.
 7. A plan says COMPLETE only if every open run is marked or cleared and, when there's a base,
    everyone gets home. It names exactly those who don't.
+8. No mark counts below an unmarked open run. Everywhere else in these rules, a marked run is one
+   whose mark counts.
 
 ## Other rules
 - The same files and options always give the same plan.
@@ -50,10 +44,10 @@
 
 ## Rules for runs that are marked as cleared
 - A marked run can be skied for travel, but never gets a `CLEAR` row, and is never missed.
-- A run that leads to another by marked runs alone counts as feeding it. So it can be named in that
-  run's `after` note, or in the reason "it's fed by". A marked run is never named in either.
-- An unmarked run in a loop is missed even if the rest of the loop is marked, since a skier on it
-  could come round behind the sweep. A loop whose runs are all marked isn't in anything's way.
+- A mark that doesn't count gets one warning, however often it's repeated. The run above that it
+  names is one that no line marks.
+- A loop is in nothing's way only if all of its runs are marked, and so is every run above it.
+  Otherwise none of its marks count, and all of it is missed.
 - A run that's both closed and marked is simply closed.
 - The first line counts marked runs among the open ones. It says "all already cleared" if the plan
   is complete, and there are open runs but all of them are marked.

@@ -53,9 +53,9 @@ is the end of this plan's last clearing. If every open run is marked, a complete
 
     COMPLETE: 3 open runs, all already cleared.
 
-If a run above a marked one isn't marked, the runs below still wait for it, since a stray skier
-could come down through the marked run. The marked run itself isn't swept again, so leave its mark
-off if someone could have got onto it since.
+A mark doesn't count if an unmarked open run leads down to its run, directly or through marked runs,
+since a stray skier could have come down since. That run is treated as unmarked, so it's cleared
+again or missed. It gets a warning on standard error, which doesn't affect the exit code.
 
 ## The files
 Give any number of text files, which are read as one. Their lines can be in any order:

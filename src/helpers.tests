@@ -5,10 +5,13 @@ import ./input
 import ./mountain { JunctionId, Mountain, Patroller }
 
 // Reads lines that can use the junctions A to F without declaring them.
-pub fn mountain_of(text: Str) -> Mountain {
+pub fn as_written(text: Str) -> Mountain {
   junctions = ["A", "B", "C", "D", "E", "F"].map(name => "junction {name}").join("\n")
   input.read([input.Source { name: "test", text: "{junctions}\n{text}" }])
 }
+
+// The mountain that's planned for those lines.
+pub fn mountain_of(text: Str) -> Mountain { as_written(text).with_marks_that_count() }
 
 // A small mountain at random, with plenty of ties, dead ends and lifts that stop too soon. Most of
 // its runs lead to a later junction, but now and then one makes a loop.
@@ -51,11 +54,11 @@ pub fn with_random_bases(take mountain: Mountain, seed: Int) -> Mountain {
   mountain
 }
 
-// Marks about a third of the runs as cleared, wherever they are.
+// Marks about half of the runs as cleared, and keeps the marks that count.
 pub fn with_random_marks(take mountain: Mountain, seed: Int) -> Mountain {
   var rng = random.stream(u64(seed), 2)
-  for edit run in mountain.runs { run.is_marked = rng.chance(0.35) }
-  mountain
+  for edit run in mountain.runs { run.is_marked = rng.chance(0.5) }
+  mountain.with_marks_that_count()
 }
 
 // A plain model of travel: tries every run and lift until no arrival gets any earlier.

@@ -75,6 +75,22 @@ spec fn outlasts_a_start(lift: Lift, patrollers: [Patroller]) -> Bool {
   any patroller in patrollers { lift.stops > patroller.starts + 12 * 60 }
 }
 
+// Names each run whose mark doesn't count, and an unmarked run that leads down to it.
+pub fn mark_warnings(mountain: Mountain) -> List<Text> {
+  claim result.size == mountain.runs.count(run => run.is_marked and mountain.is_exposed(run.top))
+  claim every run in mountain.runs {
+    if run.is_marked and mountain.is_exposed(run.top) {
+      any warning in result { warning.starts_with(run.name) }
+    }
+  }
+
+  above = mountain.unmarked_above()
+  mountain.runs.filter(run => run.is_marked and above.has(run.top)).map(run => {
+    "{run.name} is marked as cleared, but that doesn't count, since "
+      + "{mountain.runs[above[run.top]].name} leads down to it and isn't marked."
+  })
+}
+
 // Lines are read in stages, so that a name is known before any line that refers to it.
 type Stage = junctions | bases | details | conditions
 

@@ -51,7 +51,9 @@ fn main() -> u8 {
     any cli.read<Options>(_, _, _, _, _) returned given { effort == given.effort }
   }
 
-  claim after input.read(_) returned whole { planner.plan_sweep(whole, _, _) called }
+  claim after input.read(_) returned whole {
+    planner.plan_sweep(whole.with_marks_that_count(), _, _) called
+  }
 
   // There's always a plan, unless it stops at the options, as for --help, or a file is refused.
   claim planner.plan_sweep called
@@ -73,13 +75,16 @@ fn main() -> u8 {
 
   options = cli.read<Options>("sweep") catch e { return cli.report(e) }
   sources = read_sources(options.files) catch e { return io.report(exit_bad_input, "sweep: {e}") }
-  mountain = input.read(sources) catch e {
+  written = input.read(sources) catch e {
     for mistake in e.mistakes { io.print_error("sweep: {mistake}") }
     return exit_bad_input
   }
 
-  for warning in input.warnings(mountain) { io.print_error("sweep: warning: {warning}") }
+  for warning in input.warnings(written) + input.mark_warnings(written) {
+    io.print_error("sweep: warning: {warning}")
+  }
 
+  mountain = written.with_marks_that_count()
   travel = Travel(mountain)
   plan = planner.plan_sweep(mountain, travel, options.effort)
   io.write_stdout(report.render(plan, travel)) catch e {

@@ -1,4 +1,6 @@
 // What there is to sweep, and who is there to do it.
+part marks
+
 import graph
 import ./clock { Minutes, Time }
 

@@ -1,7 +1,7 @@
-import ./helpers { mountain_of }
+import ./helpers { as_written }
 
 test "a catchment goes up marked runs, even round a loop, and no other way" {
-  mountain = mountain_of("""
+  mountain = as_written("""
     run Upper: A -> B, 1 min
     run Closed: A -> C, 1 min
     run Middle: B -> C, 1 min

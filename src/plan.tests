@@ -58,23 +58,6 @@ test "a marked run isn't missed, waited for or cleared again" {
   expect Plan.checked(mountain, [[], [clear_right]]) is none
 }
 
-test "a run still waits for an unmarked run that leads down to it by marked ones" {
-  mountain = mountain_of("""
-    run Left: A -> B, 4 min
-    run First: B -> C, 9 min
-    run Second: C -> D, 9 min
-    run Last: D -> E, 3 min
-    cleared run First
-    cleared run Second
-    patroller Ana: A, starts 00:01
-    patroller Ben: D, starts 00:01
-    """)
-  start: Time = each(4, 5)
-  ben: Route = [leg_of(:clear(RunId(3)), 3, 4, start, start + 3)]
-  expect (Plan.checked(mountain, [[clear_left], ben]) is not none) == (start == 5)
-  expect Plan.checked(mountain, [[], ben]) is none
-}
-
 test "a ride can end just as its lift stops, but no later" {
   lap = [clear_left, leg_of(:ride(LiftId(0)), 1, 0, 5, 10)]
   expect verdict(lap, [], lift_stops: "00:10") == [right, lower]

@@ -41,16 +41,17 @@ test "a marked run holds nothing back, even if it's out of reach or would strand
     == []
 }
 
-test "a missed run still holds back what's below a marked one" {
+test "marked runs below a missed run are missed too" {
   lines = "{fork}\ncleared run Left\ncleared run Right\nrun High: F -> A, 1 min"
-  expect missed_names(lines) == ["Lower", "High"]
+  expect missed_names(lines) == ["Left", "Right", "Lower", "High"]
 }
 
-test "a loop is only broken by marking all of it" {
+test "a loop is only broken by marking all of it, and all that's above it" {
   lines =
     "{fork}\nclosed run Left\nrun Back: C -> B, 1 min\nrun Out: C -> D, 1 min\ncleared run Back"
-  expect missed_names(lines) == ["Lower", "Out"]
-  expect missed_names("{lines}\ncleared run Lower") == []
+  expect missed_names("{lines}\n{each("", "cleared run Right", "cleared run Lower")}")
+    == ["Lower", "Back", "Out"]
+  expect missed_names("{lines}\ncleared run Lower\ncleared run Right") == []
 }
 
 test "with no patrollers, every run is missed" {

@@ -152,27 +152,29 @@ const marked_middle = """
   patroller Ben: C, starts 16:00
   """
 
-test "`after` names an unmarked run above a marked one, and not the marked one" {
+test "`after` names a run whose mark doesn't count" {
   expect report_on(mountain_of("{marked_middle}\npatroller Ana: A, starts 16:00")) == """
-    COMPLETE: 3 open runs, all cleared by 16:13.
+    COMPLETE: 3 open runs, all cleared by 16:18.
 
     Ben: clears 1 run, 3 min on the move, ends at D
-      16:00-16:10  wait          at C
-      16:10-16:13  CLEAR  Lower  C -> D  after Upper (Ana)
+      16:00-16:15  wait          at C
+      16:15-16:18  CLEAR  Lower  C -> D  after Middle (Ana)
 
-    Ana: clears 1 run, 10 min on the move, ends at B
-      16:00-16:10  CLEAR  Upper  A -> B
+    Ana: clears 2 runs, 15 min on the move, ends at C
+      16:00-16:10  CLEAR  Upper   A -> B
+      16:10-16:15  CLEAR  Middle  B -> C
 
     """
 }
 
-test "a run that's missed for one above a marked run names that one" {
+test "a missed run whose mark doesn't count is named as the feeder of the next" {
   expect report_on(mountain_of(marked_middle)) == """
-    INCOMPLETE: 2 of 3 open runs will NOT be cleared.
+    INCOMPLETE: 3 of 3 open runs will NOT be cleared.
 
     Runs missed
       Upper: nobody can get to A by open runs and running lifts
-      Lower: it's fed by Upper, which is missed
+      Middle: it's fed by Upper, which is missed
+      Lower: it's fed by Middle, which is missed
 
     Ben: at C, with no run to clear
 

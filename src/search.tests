@@ -161,14 +161,12 @@ test "the search is steered away from a miss, a later finish, a later way home a
 }
 
 test "a moved job takes along the runs that depend on it, or that it depends on" {
-  // W feeds Y directly, or by way of the marked run M.
+  // W feeds Y.
   mountain = mountain_of("""
-    run W: A -> {each("B", "D")}, 1 min
+    run W: A -> B, 1 min
     run X: E -> F, 1 min
     run Y: B -> C, 1 min
     run Z: E -> F, 1 min
-    run M: D -> B, 1 min
-    cleared run M
     """)
   (from, to, expected) =
     each((0, 3, "XZWY"), (0, 1, "XWYZ"), (2, 0, "WYXZ"), (3, 0, "ZWXY"), (1, 1, "WXYZ"))

@@ -3,6 +3,7 @@
 It shares no code with the program, so it also covers reading the files and writing out the plan.
 """
 import collections
+import functools
 import heapq
 import math
 import os
@@ -43,6 +44,7 @@ class Day:
         above = {name: self.leading_to(runs[name].source, self.marks) for name in self.marks}
         self.ignored = {name: unmarked for name, unmarked in above.items() if unmarked}
         self.marked = self.marks - self.ignored.keys()
+        self.feeders = functools.cache(lambda junction: self.leading_to(junction, self.marked))
         self.links_from = collections.defaultdict(list)
         for link in [*runs.values(), *lifts.values()]:
             self.links_from[link.source].append(link)
@@ -68,9 +70,6 @@ class Day:
             above |= {self.runs[m].source for m in marked if self.runs[m].target in above}
         into = [name for name, run in self.runs.items() if run.target in above]
         return [name for name in into if name not in marked]
-
-    def feeders(self, junction):
-        return self.leading_to(junction, self.marked)
 
     def arrivals(self, people):
         """Returns the earliest arrival at each junction, from any of the (junction, time) pairs."""

@@ -2,7 +2,7 @@
 """Plans resorts again partway through their sweeps, and checks the printed plans.
 
 The rest of the first plan is still possible, so a complete plan is known to exist. The largest
-resort is also planned with runs marked at random, so that many unmarked runs lie above marked ones.
+resort is also planned with runs marked at random, so that most of the marks don't count.
 """
 import random
 
