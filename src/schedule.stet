@@ -4,8 +4,8 @@ import ./clock { Time }
 import ./mountain { JunctionId, Mountain, PatrollerId, Run, RunId }
 import ./travel { Travel }
 
-// A run to clear. In a list of jobs, a run always comes after the runs that feed it, directly or by
-// way of marked runs, and each patroller takes their jobs in the order listed.
+// A run to clear. In a list of jobs, a run always comes after the unmarked runs that feed it, and
+// each patroller takes their jobs in the order listed.
 pub data Job { run: RunId, patroller: PatrollerId? = none, start: Time = 0 }
 
 // How good a schedule is. Less is better, and each field only settles a tie in those before it.
@@ -21,22 +21,10 @@ pub data Score {
 pub Score is Ordered
 
 // What the marked runs mean for a schedule. It's worked out once, for the whole search.
-pub data Marks {
-  count: Size,
-  // For each junction, the other tops of unmarked runs that marked runs alone lead down to. A run
-  // into the junction holds those back too.
-  onward: List<List<JunctionId>>,
-}
+pub data Marks { count: Size }
 
 pub fn Marks.new(mountain: Mountain) -> Marks {
-  var onward = List.filled(mountain.junctions.size, List<JunctionId>())
-  for top in Set.of(mountain.runs.filter(run => not run.is_marked).map(run => run.top)) {
-    for above in mountain.catchment(top) {
-      if above != top { onward[Int(above)].push(top) }
-    }
-  }
-
-  Marks { count: mountain.runs.count(run => run.is_marked), onward }
+  Marks { count: mountain.runs.count(run => run.is_marked) }
 }
 
 // Where a patroller is, after the jobs so far.
@@ -51,7 +39,7 @@ type Answer = taken(Offer) | out_of_reach | no_way_home
 // Returns the jobs with nobody assigned, and those with the longest descent below them first. Runs
 // that are in a loop or that nobody can clear, and those below them, are left out, since no plan
 // clears them. So are marked runs.
-pub fn first_jobs(mountain: Mountain, marks: Marks, travel: Travel) -> List<Job> {
+pub fn first_jobs(mountain: Mountain, travel: Travel) -> List<Job> {
   slopes = mountain.slopes()
   in_loop = mountain.loop_runs().map(id => mountain.runs[id])
   hopeless = mountain.runs.filter(run => not travel.anyone_can_clear(mountain.patrollers, run))
@@ -67,20 +55,15 @@ pub fn first_jobs(mountain: Mountain, marks: Marks, travel: Travel) -> List<Job>
     for id in runs_from[junction] {
       run = mountain.runs[id]
       if run.is_marked or not travel.anyone_can_clear(mountain.patrollers, run) { continue }
-      descent[junction] = max(descent[junction], descent_from(run, marks, descent))
+      descent[junction] = max(descent[junction], run.minutes + descent[Int(run.bottom)])
       jobs.push(Job { run: id })
     }
   }
 
-  jobs.sorted_by(job => -descent_from(mountain.runs[job.run], marks, descent))
-}
-
-// The minutes of the longest chain of jobs that begins with this run, given those of the chains
-// that begin at each junction below it.
-fn descent_from(run: Run, marks: Marks, descent: [Int]) -> Int {
-  var longest = descent[Int(run.bottom)]
-  for top in marks.onward[Int(run.bottom)] { longest = max(longest, descent[Int(top)]) }
-  run.minutes + longest
+  jobs.sorted_by(job => {
+    run = mountain.runs[job.run]
+    -(run.minutes + descent[Int(run.bottom)])
+  })
 }
 
 // Sets each job's start. A job that has no patroller, or whose patroller can't get there or would
@@ -88,21 +71,6 @@ fn descent_from(run: Run, marks: Marks, descent: [Int]) -> Int {
 // run above it was missed. Returns the score, and how many jobs would strand all who can reach
 // them.
 pub fn assign(mountain: Mountain, marks: Marks, travel: Travel, edit jobs: [Job]) -> (Score, Int) {
-  // The search spends its time here, so a day with no marks gets a copy that never looks for them.
-  if marks.count == 0 {
-    return time_jobs(mountain, marks, travel, edit jobs, has_marks: false)
-  }
-
-  time_jobs(mountain, marks, travel, edit jobs, has_marks: true)
-}
-
-inline fn time_jobs(
-  mountain: Mountain,
-  marks: Marks,
-  travel: Travel,
-  edit jobs: [Job],
-  has_marks: Bool,
-) -> (Score, Int) {
   var team = mountain.patrollers.map(p => Progress { junction: p.junction, free_at: p.starts })
 
   // When all the runs into each junction are clear. It's none if one of them was missed, or nobody
@@ -116,7 +84,6 @@ inline fn time_jobs(
     :taken(offer) = answer else {
       job.patroller = none
       safe_at[Int(run.bottom)] = none
-      if has_marks { marks.hold_back(edit safe_at, run.bottom, none) }
 
       // Nothing comes back into reach, so the team needn't be asked about this top again.
       if answer is :out_of_reach { safe_at[Int(run.top)] = none } else { refusals += 1 }
@@ -134,7 +101,6 @@ inline fn time_jobs(
     }
 
     if edit safe_at[Int(run.bottom)] is some(time) { time = max(time, end) }
-    if has_marks { marks.hold_back(edit safe_at, run.bottom, end) }
     missed -= 1
     finish = max(finish, end)
   }
@@ -148,14 +114,6 @@ inline fn time_jobs(
   }
 
   (Score { missed, finish, last_leg, strain }, refusals)
-}
-
-// Makes the tops onward from a run's bottom wait until it ends, or for good if it's missed.
-fn Marks.hold_back(self, edit safe_at: [Time?], bottom: JunctionId, end: Time?) {
-  for top in @onward[Int(bottom)] {
-    edit safe = safe_at[Int(top)]
-    safe = if safe is some(a) and end is some(b) { max(a, b) } else { none }
-  }
 }
 
 inline fn ask_team(

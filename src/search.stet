@@ -66,7 +66,7 @@ type Budget { steps: Int, jobs_per_step: Int }
 // Returns the best list of jobs that it finds, with their patrollers and times set.
 pub fn best_jobs(mountain: Mountain, travel: Travel, effort: Effort) -> List<Job> {
   marks = Marks(mountain)
-  var best = candidate(mountain, marks, travel, schedule.first_jobs(mountain, marks, travel))
+  var best = candidate(mountain, marks, travel, schedule.first_jobs(mountain, travel))
   if best.jobs.is_empty() { return best.jobs }
 
   count = best.jobs.size
@@ -126,7 +126,7 @@ fn anneal(
     if spent >= budget.steps { break }
     temperature = run_minutes * search.heat * F64(cooling).pow(F64(spent) / F64(budget.steps))
     var jobs = copy current.jobs
-    change(mountain, marks, edit jobs, edit rng)
+    change(mountain, edit jobs, edit rng)
     trial = candidate(mountain, marks, travel, jobs)
     jobs_timed += trial.jobs.size + trial.refusals * mountain.patrollers.size / offers_per_job
     if trial.score < best.score { best = trial }
@@ -168,17 +168,17 @@ fn put_in_time_order(edit jobs: List<Job>) {
 }
 
 // Makes one random change. Whatever it leaves unassigned or out of reach, `schedule.assign` mends.
-fn change(mountain: Mountain, marks: Marks, edit jobs: List<Job>, edit rng: Rng) {
+fn change(mountain: Mountain, edit jobs: List<Job>, edit rng: Rng) {
   at = rng.below(jobs.size)
   someone = PatrollerId(rng.below(mountain.patrollers.size))
   reach = if rng.chance(0.7) { 2 * mountain.patrollers.size } else { jobs.size }
   other = rng.between(max(at - reach, 0), min(at + reach, jobs.size - 1))
   match rng.below(8) {
     0 => jobs[at].patroller = someone
-    1 => move_job(mountain, marks, edit jobs, at, other)
+    1 => move_job(mountain, edit jobs, at, other)
     2 | 3 => {
       jobs[at].patroller = if rng.chance(0.5) { someone } else { none }
-      move_job(mountain, marks, edit jobs, at, other)
+      move_job(mountain, edit jobs, at, other)
     }
     4 => trade(
       edit jobs[min(at, other)..=max(at, other)],
@@ -198,9 +198,8 @@ fn trade(edit jobs: [Job], a: PatrollerId?, b: PatrollerId?) {
 }
 
 // Moves a job past the others as far as `to`. Runs that must stay before or after it go along.
-fn move_job(mountain: Mountain, marks: Marks, edit jobs: List<Job>, from: Size, to: Size) {
+fn move_job(mountain: Mountain, edit jobs: List<Job>, from: Size, to: Size) {
   is_later = from < to
-  has_marks = marks.count > 0
   var is_linked = List.filled(mountain.junctions.size, false)
   var moved = List<Job>(), free: Int = from
   direction = if is_later { 1 } else { -1 }
@@ -208,16 +207,8 @@ fn move_job(mountain: Mountain, marks: Marks, edit jobs: List<Job>, from: Size, 
     job = jobs[from + direction * distance]
     run = mountain.runs[job.run]
     (near, far) = if is_later { (run.top, run.bottom) } else { (run.bottom, run.top) }
-    if distance == 0
-        or is_linked[Int(near)]
-        or (has_marks
-          and not is_later
-          and marks.onward[Int(near)].any(top => is_linked[Int(top)])) {
+    if distance == 0 or is_linked[Int(near)] {
       is_linked[Int(far)] = true
-      if has_marks and is_later {
-        for top in marks.onward[Int(far)] { is_linked[Int(top)] = true }
-      }
-
       moved.push(job)
     } else {
       jobs[free] = job

@@ -161,7 +161,6 @@ test "the search is steered away from a miss, a later finish, a later way home a
 }
 
 test "a moved job takes along the runs that depend on it, or that it depends on" {
-  // W feeds Y.
   mountain = mountain_of("""
     run W: A -> B, 1 min
     run X: E -> F, 1 min
@@ -171,6 +170,6 @@ test "a moved job takes along the runs that depend on it, or that it depends on"
   (from, to, expected) =
     each((0, 3, "XZWY"), (0, 1, "XWYZ"), (2, 0, "WYXZ"), (3, 0, "ZWXY"), (1, 1, "WXYZ"))
   var jobs = List.filled_by(4, index => Job { run: RunId(index) })
-  move_job(mountain, Marks(mountain), edit jobs, from, to)
+  move_job(mountain, edit jobs, from, to)
   expect jobs.map(job => mountain.runs[job.run].name).join("") == expected
 }
