@@ -464,7 +464,7 @@ fn below_upper(name: Str) -> Text {
 test "a run that's marked below an unmarked one is cleared again, with a warning" with scenarios {
   today = """
     cleared run Middle
-    cleared run Lower
+    cleared run Lower{each("", ": by 16:40")}
     patroller Ana: Summit, starts 16:00
     """
   stdout = """
@@ -510,4 +510,78 @@ test "a mark below a missed run doesn't count, but one below a closed run does" 
     """
   stderr = below_upper("Middle")
   expect_result(mountain, today, CommandResult { exit_code: 1, stdout, stderr })
+}
+
+test "nobody starts to clear a run until the time of a mark above it" with scenarios {
+  today = """
+    cleared run Upper: by 16:26
+    patroller Ana: Village, starts 16:20
+    patroller Ben: Saddle, starts 16:20
+    """
+  stdout = """
+    COMPLETE: 3 open runs, all cleared by 16:36.
+
+    Ana: at Village, with no run to clear
+
+    Ben: clears 2 runs, 10 min on the move, ends at Village
+      16:20-16:26  wait           at Saddle
+      16:26-16:31  CLEAR  Middle  Saddle -> Midway   after Upper (by 16:26)
+      16:31-16:36  CLEAR  Lower   Midway -> Village
+
+    """
+  expect_result(three_pitches, today, CommandResult { stdout })
+}
+
+test "the first line gives the latest time of any mark" with scenarios {
+  today = """
+    cleared run Upper
+    cleared run Middle: by 16:18
+    cleared run Lower: by 16:26
+    Cleared run LOWER: By 16:23
+    cleared run Lower
+    patroller Ana: Village, starts 16:26
+    """
+  stdout = """
+    COMPLETE: 3 open runs, all cleared by 16:26.
+
+    Ana: at Village, with no run to clear
+
+    """
+  expect_result(three_pitches, today, CommandResult { stdout })
+}
+
+test "a run is missed if waiting for a mark's time would strand someone" with scenarios {
+  mountain = """
+    junction Summit
+    junction Gate
+    junction Bowl
+    junction Village
+    base Village
+    run Skyline: Summit -> Gate, 10 min
+    run Sun Bowl: Gate -> Bowl, 6 min
+    lift Bowl Chair: Bowl -> Village, 5 min, stops 16:36
+    lift Gate Tow: Gate -> Village, 4 min, stops 17:00
+    """
+  today = """
+    cleared run Skyline: by 16:26
+    patroller Ben: Gate, starts 16:20
+    """
+  stdout = """
+    INCOMPLETE: 1 of 2 open runs will NOT be cleared.
+    Everyone is home by 16:24.
+
+    Runs missed
+      Sun Bowl: no way was found to clear it and get home without missing another run
+
+    Ben: clears 0 runs, 4 min on the move, ends at Village
+      16:20-16:24  ride  Gate Tow  Gate -> Village  stops 17:00
+
+    """
+  expect_result(mountain, today, CommandResult { exit_code: 1, stdout })
+}
+
+test "a mark's bad time is refused, with its file and line" with scenarios {
+  today = "patroller Ana: Summit, starts 16:00\ncleared run Upper: by 16:61"
+  mistake = `expected a 24-hour time, as in "by 16:30", not "by 16:61"`
+  expect_result(three_pitches, today, refusal("sweep: today.txt:2: {mistake}\n"))
 }
