@@ -2,7 +2,7 @@
 import random
 import ./clock
 import ./input
-import ./mountain { JunctionId, Mountain, Patroller }
+import ./mountain { JunctionId, Mark, Mountain, Patroller }
 
 // Reads lines that can use the junctions A to F without declaring them.
 pub fn as_written(text: Str) -> Mountain {
@@ -57,7 +57,10 @@ pub fn with_random_bases(take mountain: Mountain, seed: Int) -> Mountain {
 // Marks about half of the runs as cleared, and keeps the marks that count.
 pub fn with_random_marks(take mountain: Mountain, seed: Int) -> Mountain {
   var rng = random.stream(u64(seed), 2)
-  for edit run in mountain.runs { run.is_marked = rng.chance(0.5) }
+  for edit run in mountain.runs {
+    run.mark = if rng.chance(0.5) { Mark {} } else { none }
+  }
+
   mountain.with_marks_that_count()
 }
 

@@ -1,7 +1,7 @@
 // Reads the patrol leader's files. README.md describes their layout.
 import unicode
 import ./clock { Minutes, Time }
-import ./mountain { JunctionId, Lift, Mountain, Patroller, Run }
+import ./mountain { JunctionId, Lift, Mark, Mountain, Patroller, Run }
 
 pub data Source { name: Text, text: Text }
 
@@ -28,7 +28,7 @@ type Reader {
   junction_ids: Map<Text, JunctionId> = Map(),
   declared_at: Map<(Kind, Text), Text> = Map(),
   closed: Set<(Kind, Text)> = Set(),
-  marked: Set<(Kind, Text)> = Set(),
+  marks: Map<(Kind, Text), Mark> = Map(),
 }
 
 // Reads the files as one. The order of their lines doesn't affect what they mean.
@@ -77,15 +77,15 @@ spec fn outlasts_a_start(lift: Lift, patrollers: [Patroller]) -> Bool {
 
 // Names each run whose mark doesn't count, and an unmarked run that leads down to it.
 pub fn mark_warnings(mountain: Mountain) -> List<Text> {
-  claim result.size == mountain.runs.count(run => run.is_marked and mountain.is_exposed(run.top))
+  claim result.size == mountain.runs.count(run => run.is_marked() and mountain.is_exposed(run.top))
   claim every run in mountain.runs {
-    if run.is_marked and mountain.is_exposed(run.top) {
+    if run.is_marked() and mountain.is_exposed(run.top) {
       any warning in result { warning.starts_with(run.name) }
     }
   }
 
   above = mountain.unmarked_above()
-  mountain.runs.filter(run => run.is_marked and above.has(run.top)).map(run => {
+  mountain.runs.filter(run => run.is_marked() and above.has(run.top)).map(run => {
     "{run.name} is marked as cleared, but that doesn't count, since "
       + "{mountain.runs[above[run.top]].name} leads down to it and isn't marked."
   })
@@ -203,10 +203,16 @@ fn Reader.close(edit self, what: Str) {
   @closed.add(@declared_key(kind, name))
 }
 
+// Of several marks for one run, the latest time counts.
 fn Reader.mark(edit self, what: Str) {
-  (word, name) = first_word(what)
+  (which, when) = what.cut(':')
+  (word, name) = first_word(which.trim())
   if word != "run" or name.is_empty() { fail Mistake { message: `expected "cleared run NAME"` } }
-  @marked.add(@declared_key(:run, name))
+  edit mark = @marks.get_or_insert(@declared_key(:run, name), Mark {})
+  if when is some(field) {
+    time = read_time("by", field.trim())
+    mark.by = max(time, mark.by else time)
+  }
 }
 
 fn Reader.declared_key(self, kind: Kind, name: Str) -> (Kind, Text) {
@@ -225,7 +231,7 @@ fn Reader.open_mountain(self) -> Mountain {
     ..@mountain,
     runs: @mountain.runs
       .filter(run => @is_open(:run, run.name))
-      .map(run => Run { ..run, is_marked: @marked.has((:run, key_of(run.name))) }),
+      .map(run => Run { ..run, mark: @marks.get((:run, key_of(run.name))) }),
     lifts: @mountain.lifts.filter(lift => @is_open(:lift, lift.name)),
   }
 }

@@ -216,19 +216,35 @@ test "a run can be marked as cleared anywhere, and more than once, and stays ope
   whole = "{every_kind}\nrun Gully: Top -> Base, 3 min"
   texts: List<Text> = each([mark, whole], [whole, mark], [mark, "{whole}\n{mark}"])
   var expected = read_one(whole)
-  expected.runs[0].is_marked = true
+  expected.runs[0].mark = Mark {}
   expect read(texts.map(text => Source { name: "a", text })) == expected
 }
 
+test "a mark can give a time, and the latest counts, in any order" {
+  marks = ["cleared run Face #2: by 16:26", "cleared run face #2 :BY  24:05", "cleared run Face #2"]
+  first = each(0..3)
+  lines = marks[first..] + marks[..first]
+  text = each(lines, lines.reversed()).join("\n")
+  expect read_one("{every_kind}\n{text}").runs[0].mark == Mark { by: 1445 }
+}
+
+test "only `by` and a time can follow a mark's colon, even on a closed run" {
+  field = each("", "by", "16:26", "at 16:26", "by 4:26", "by 16:60", "by 16:26, Ana", "by16:26")
+  lines = "cleared run A: {field}\nrun A: Top -> Base, 1 min\n{each("", "closed run A")}"
+  expect mistakes_in(lines) == ["a:1: expected a 24-hour time, as in \"by 16:30\", not \"{field}\""]
+}
+
 test "a run that's both closed and marked is simply closed" {
-  both = each("closed run Face #2\ncleared run Face #2", "cleared run Face #2\nclosed run Face #2")
+  mark = each("cleared run Face #2", "cleared run Face #2: by 16:26")
+  both = each("closed run Face #2\n{mark}", "{mark}\nclosed run Face #2")
   expect read_one("{every_kind}\n{both}") == read_one("{every_kind}\nclosed run Face #2")
 }
 
 test "only a run that exists can be marked as cleared" {
   chair = "lift Chair: Base -> Top, 8 min, stops 16:30"
   expect mistakes_in("cleared run Chair\n{chair}") == [`a:1: there's no run named "Chair"`]
-  line = each("cleared", "cleared run", "cleared Face", "cleared lift Chair")
+  line =
+    each("cleared", "cleared run", "cleared Face", "cleared lift Chair", "cleared run: by 16:26")
   expect mistakes_in("{line}\n{chair}") == [`a:1: expected "cleared run NAME"`]
 }
 

@@ -4,7 +4,7 @@ part of mountain
 
 // The run is unmarked, and leads down to the junction, directly or through marked runs.
 pub spec fn Mountain.exposes(self, run: Run, junction: JunctionId) -> Bool {
-  not run.is_marked and @spills(run.bottom, junction)
+  not run.is_marked() and @spills(run.bottom, junction)
 }
 
 pub spec fn Mountain.is_exposed(self, junction: JunctionId) -> Bool {
@@ -16,13 +16,13 @@ pub fn Mountain.with_marks_that_count(self) -> Mountain {
   claim result.all_marks_count()
   claim result == Mountain { ..self, runs: result.runs } and result.runs.size == @runs.size
   claim every id, run in @runs {
-    result.runs[id] == if @is_exposed(run.top) { Run { ..run, is_marked: false } } else { run }
+    result.runs[id] == if @is_exposed(run.top) { Run { ..run, mark: none } } else { run }
   }
 
   above = @unmarked_above()
   Mountain {
     ..self,
-    runs: @runs.map(run => if above.has(run.top) { Run { ..run, is_marked: false } } else { run }),
+    runs: @runs.map(run => if above.has(run.top) { Run { ..run, mark: none } } else { run }),
   }
 }
 
@@ -42,7 +42,7 @@ pub fn Mountain.unmarked_above(self) -> Map<JunctionId, RunId> {
       invariant has_changed or every done in @runs[..Int(id)] { is_followed(above, done) }
 
       if above.has(run.bottom) { continue }
-      source = if run.is_marked { above.get(run.top) else continue } else { id }
+      source = if run.is_marked() { above.get(run.top) else continue } else { id }
       proof spills_to_itself(self, run.bottom)
       proof spills_to_the_bottom(self, @runs[source].bottom, Int(id))
       above[run.bottom] = source
@@ -53,7 +53,7 @@ pub fn Mountain.unmarked_above(self) -> Map<JunctionId, RunId> {
   prove every junction: JunctionId {
     every run in @runs {
       every way: Descent {
-        if not run.is_marked and is_marked_way(self, way.runs, run.bottom, junction) {
+        if not run.is_marked() and is_marked_way(self, way.runs, run.bottom, junction) {
           above.has(junction)
         }
       }
@@ -73,7 +73,7 @@ spec fn are_above(mountain: Mountain, above: Map<JunctionId, RunId>) -> Bool {
 
 // If a stray skier could be on the run, its bottom has been found.
 spec fn is_followed(above: Map<JunctionId, RunId>, run: Run) -> Bool {
-  above.has(run.bottom) or (run.is_marked and not above.has(run.top))
+  above.has(run.bottom) or (run.is_marked() and not above.has(run.top))
 }
 
 proof fn every_way_is_followed(
@@ -93,13 +93,13 @@ proof fn every_way_is_followed(
 
 proof fn spills_to_the_bottom(mountain: Mountain, from: JunctionId, id: Size) {
   require id < mountain.runs.size
-  claim if mountain.runs[id].is_marked and mountain.spills(from, mountain.runs[id].top) {
+  claim if mountain.runs[id].is_marked() and mountain.spills(from, mountain.runs[id].top) {
     mountain.spills(from, mountain.runs[id].bottom)
   }
 
   spec run = mountain.runs[id]
   prove every way: Descent {
-    if run.is_marked and is_marked_way(mountain, way.runs, from, run.top) {
+    if run.is_marked() and is_marked_way(mountain, way.runs, from, run.top) {
       mountain.spills(from, run.bottom)
     }
   } by {
@@ -108,7 +108,7 @@ proof fn spills_to_the_bottom(mountain: Mountain, from: JunctionId, id: Size) {
 }
 
 proof fn one_run_further(mountain: Mountain, way: [Size], from: JunctionId, id: Size) {
-  require id < mountain.runs.size, mountain.runs[id].is_marked
+  require id < mountain.runs.size, mountain.runs[id].is_marked()
   require is_marked_way(mountain, way, from, mountain.runs[id].top)
   claim mountain.spills(from, mountain.runs[id].bottom)
 

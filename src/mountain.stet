@@ -15,8 +15,13 @@ pub data Run {
   top: JunctionId,
   bottom: JunctionId,
   minutes: Minutes,
-  is_marked: Bool = false,  // It was cleared before this plan, and is still open.
+  mark: Mark? = none,
 }
+
+// Says that a run is cleared outside this plan, either already or by some time. It's still open.
+pub data Mark { by: Time? = none }
+
+pub fn Run.is_marked(self) -> Bool { @mark is not none }
 
 pub data Lift { name: Text, from: JunctionId, to: JunctionId, minutes: Minutes, stops: Time }
 
@@ -48,7 +53,7 @@ pub fn Mountain.runs_from(self) -> List<List<RunId>> {
 pub spec fn Mountain.all_marks_count(self) -> Bool {
   every above in @runs {
     every below in @runs {
-      if below.is_marked and above.bottom == below.top { above.is_marked }
+      if below.is_marked() and above.bottom == below.top { above.is_marked() }
     }
   }
 }
@@ -57,7 +62,7 @@ pub spec fn Mountain.all_marks_count(self) -> Bool {
 spec fn is_marked_way(mountain: Mountain, way: [Size], from: JunctionId, to: JunctionId) -> Bool {
   if way.size == 0 { return from == to }
   mountain.runs.get(way[0]) is some(run)
-    and run.is_marked
+    and run.is_marked()
     and run.top == from
     and is_marked_way(mountain, way[1..], run.bottom, to)
 }
@@ -84,7 +89,7 @@ pub fn Mountain.catchment(self, junction: JunctionId) -> List<JunctionId> {
 
     below = found[next]
     for id, run in @runs {
-      if run.is_marked and run.bottom == below {
+      if run.is_marked() and run.bottom == below {
         proof spills_from_the_top(self, id, junction)
         found.push_unique(run.top)
       }
@@ -107,7 +112,7 @@ pub fn Mountain.catchment(self, junction: JunctionId) -> List<JunctionId> {
 // The top of each marked run into `bottom` has been found.
 spec fn has_tops(found: [JunctionId], runs: [Run], bottom: JunctionId) -> Bool {
   every run in runs {
-    if run.is_marked and run.bottom == bottom { found.has(run.top) }
+    if run.is_marked() and run.bottom == bottom { found.has(run.top) }
   }
 }
 
@@ -133,7 +138,7 @@ pub proof fn spills_to_itself(mountain: Mountain, junction: JunctionId) {
 }
 
 pub proof fn spills_from_the_top(mountain: Mountain, run: Size, to: JunctionId) {
-  require run < mountain.runs.size, mountain.runs[run].is_marked
+  require run < mountain.runs.size, mountain.runs[run].is_marked()
   require mountain.spills(mountain.runs[run].bottom, to)
   claim mountain.spills(mountain.runs[run].top, to)
 

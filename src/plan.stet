@@ -88,7 +88,7 @@ spec fn is_cleared_by(routes: [Route], run: Int, time: Int) -> Bool {
 // The leg waits for each unmarked run that leads to its start, directly or by way of marked runs.
 spec fn waits_for_feeders(mountain: Mountain, routes: [Route], leg: Leg) -> Bool {
   every feeder, run in mountain.runs {
-    if not run.is_marked and mountain.spills(run.bottom, leg.from) {
+    if not run.is_marked() and mountain.spills(run.bottom, leg.from) {
       is_cleared_by(routes, feeder, leg.start)
     }
   }
@@ -109,12 +109,12 @@ spec fn times_cleared(routes: [Route], run: Int) -> Int {
 // A marked run has been cleared once already.
 spec fn none_is_cleared_twice(mountain: Mountain, routes: [Route]) -> Bool {
   every id, run in mountain.runs {
-    times_cleared(routes, id) <= if run.is_marked { 0 } else { 1 }
+    times_cleared(routes, id) <= if run.is_marked() { 0 } else { 1 }
   }
 }
 
 spec fn is_covered(mountain: Mountain, routes: [Route], run: Int) -> Bool {
-  is_cleared(routes, run) or (mountain.runs.get(run) is some(open) and open.is_marked)
+  is_cleared(routes, run) or (mountain.runs.get(run) is some(open) and open.is_marked())
 }
 
 spec fn lists_missed_runs(mountain: Mountain, routes: [Route], missed: [RunId]) -> Bool {
@@ -187,7 +187,7 @@ pub proof fn nobody_is_left_above(plan: Plan, descent: [Size], who: Size, step: 
   require descent.size > 1, is_descent(plan.mountain, descent)
   require who < plan.routes.size, step < plan.routes[who].size
   require clears(plan.routes[who][step], descent[descent.size - 1])
-  claim plan.mountain.runs[descent[0]].is_marked
+  claim plan.mountain.runs[descent[0]].is_marked()
     or is_cleared_by(plan.routes, descent[0], plan.routes[who][step].start)
 
   spec leg = plan.routes[who][step]
@@ -209,7 +209,7 @@ proof fn cleared_from_the_top(plan: Plan, descent: [Size], time: Int) {
   require descent.size > 0, is_descent(plan.mountain, descent)
   require is_swept_from(plan, plan.mountain.runs[descent[descent.size - 1]].bottom, time)
   claim is_swept_from(plan, plan.mountain.runs[descent[0]].top, time)
-  claim plan.mountain.runs[descent[0]].is_marked or is_cleared_by(plan.routes, descent[0], time)
+  claim plan.mountain.runs[descent[0]].is_marked() or is_cleared_by(plan.routes, descent[0], time)
 
   if descent.size > 1 { cleared_from_the_top(plan, descent[1..], time) }
   one_run_up(plan, descent[0], time)
@@ -218,10 +218,10 @@ proof fn cleared_from_the_top(plan: Plan, descent: [Size], time: Int) {
 proof fn one_run_up(plan: Plan, id: Size, time: Int) {
   require id < plan.mountain.runs.size, is_swept_from(plan, plan.mountain.runs[id].bottom, time)
   claim is_swept_from(plan, plan.mountain.runs[id].top, time)
-  claim plan.mountain.runs[id].is_marked or is_cleared_by(plan.routes, id, time)
+  claim plan.mountain.runs[id].is_marked() or is_cleared_by(plan.routes, id, time)
 
   spec run = plan.mountain.runs[id]
-  if run.is_marked {
+  if run.is_marked() {
     prove every to: JunctionId {
       if plan.mountain.spills(run.bottom, to) { plan.mountain.spills(run.top, to) }
     } by {
@@ -319,7 +319,7 @@ fn check_order(mountain: Mountain, routes: [Route]) -> Bool {
 fn check_feeders(mountain: Mountain, ends: [Time?], leg: Leg) -> Bool {
   catchment = mountain.catchment(leg.from)
   for feeder, run in mountain.runs {
-    if run.is_marked or not catchment.has(run.bottom) { continue }
+    if run.is_marked() or not catchment.has(run.bottom) { continue }
     if not (ends[feeder] is some(end) and end <= leg.start) { return false }
   }
 
@@ -331,7 +331,7 @@ fn check_repeats(mountain: Mountain, routes: [Route]) -> Bool {
 
   for run in 0..mountain.runs.size {
     times = routes.sum(route => route.count(leg => leg.action is :clear(id) and Int(id) == run))
-    if times > 1 or (times > 0 and mountain.runs[run].is_marked) { return false }
+    if times > 1 or (times > 0 and mountain.runs[run].is_marked()) { return false }
   }
 
   true
@@ -361,7 +361,7 @@ fn find_missed(mountain: Mountain, routes: [Route]) -> List<RunId> {
 
   var missed = List<RunId>()
   for id: RunId, run in mountain.runs {
-    if not run.is_marked and cleared_at(routes, Int(id)) is none { missed.push(id) }
+    if not run.is_marked() and cleared_at(routes, Int(id)) is none { missed.push(id) }
   }
 
   missed

@@ -1,4 +1,5 @@
 import ./helpers { mountain_of }
+import ./mountain { Mark }
 
 // Two runs feed into Lower.
 fn fork(lift_stops: Str) -> Mountain {
@@ -51,7 +52,7 @@ test "a run is cleared only once, though it can be skied again" {
 
 test "a marked run isn't missed, waited for or cleared again" {
   var mountain = fork("01:00")
-  mountain.runs[right].is_marked = true
+  mountain.runs[right].mark = Mark {}
   ski_right = Leg { ..clear_right, action: :ski(right) }
   expect Plan.checked(mountain, [[], []])?.missed == [left, lower]
   expect Plan.checked(mountain, [[clear_left, clear_lower(5)], [ski_right]])?.missed == []

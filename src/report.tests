@@ -225,9 +225,9 @@ test "each open run is marked, or else is printed once, as cleared or as missed"
   text = report_on(mountain)
   for run in mountain.runs {
     expect text.count("CLEAR  {run.name} ") + text.count("\n  {run.name}: ")
-      == if run.is_marked { 0 } else { 1 }
+      == if run.is_marked() { 0 } else { 1 }
   }
 
-  unmarked = mountain.runs.count(run => not run.is_marked)
+  unmarked = mountain.runs.count(run => not run.is_marked())
   expect text.starts_with("COMPLETE") == (text.count("CLEAR  ") == unmarked)
 }

@@ -24,7 +24,7 @@ pub Score is Ordered
 pub data Marks { count: Size }
 
 pub fn Marks.new(mountain: Mountain) -> Marks {
-  Marks { count: mountain.runs.count(run => run.is_marked) }
+  Marks { count: mountain.runs.count(run => run.is_marked()) }
 }
 
 // Where a patroller is, after the jobs so far.
@@ -43,7 +43,7 @@ pub fn first_jobs(mountain: Mountain, travel: Travel) -> List<Job> {
   slopes = mountain.slopes()
   in_loop = mountain.loop_runs().map(id => mountain.runs[id])
   hopeless = mountain.runs.filter(run => not travel.anyone_can_clear(mountain.patrollers, run))
-  blockers = (in_loop + hopeless).filter(run => not run.is_marked)
+  blockers = (in_loop + hopeless).filter(run => not run.is_marked())
 
   // allow(slow-guard): this runs once for each plan.
   is_blocked = slopes.reached(blockers.map(run => Int(run.bottom)))
@@ -54,7 +54,7 @@ pub fn first_jobs(mountain: Mountain, travel: Travel) -> List<Job> {
     if is_blocked[junction] { continue }
     for id in runs_from[junction] {
       run = mountain.runs[id]
-      if run.is_marked or not travel.anyone_can_clear(mountain.patrollers, run) { continue }
+      if run.is_marked() or not travel.anyone_can_clear(mountain.patrollers, run) { continue }
       descent[junction] = max(descent[junction], run.minutes + descent[Int(run.bottom)])
       jobs.push(Job { run: id })
     }

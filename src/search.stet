@@ -118,7 +118,7 @@ fn anneal(
   budget: Budget,
   edit rng: Rng,
 ) {
-  unmarked = mountain.runs.filter(run => not run.is_marked)
+  unmarked = mountain.runs.filter(run => not run.is_marked())
   run_minutes = F64(unmarked.sum(run => run.minutes)) / F64(unmarked.size)
   var current = copy best, jobs_timed = 0
   for step in 0..budget.steps {

@@ -40,14 +40,14 @@ fn final_outcome(mountain: Mountain, people: [Person], cleared: Map<Int, Int>) -
     strain += (person.moving + trip).pow(2)
   }
 
-  (mountain.runs.count(run => not run.is_marked) - cleared.size, finish, last_leg, strain)
+  (mountain.runs.count(run => not run.is_marked()) - cleared.size, finish, last_leg, strain)
 }
 
 // A slow model: tries every choice of who clears which run next. `cleared` has each run's end.
 fn best_outcome(mountain: Mountain, people: List<Person>, cleared: Map<Int, Int>) -> Outcome? {
   var best = try final_outcome(mountain, people, cleared)
   for index, run in mountain.runs {
-    if run.is_marked or cleared.has(index) { continue }
+    if run.is_marked() or cleared.has(index) { continue }
     safe_at = feeders_end(mountain, cleared, run.top) else continue
     for who, person in people {
       arrival = earliest_arrival(mountain, person.junction, run.top, person.free_at) else continue
@@ -70,7 +70,7 @@ fn feeders_end(mountain: Mountain, cleared: Map<Int, Int>, junction: JunctionId)
     for index, run in mountain.runs {
       if not above.has(run.bottom) { continue }
       above.add(run.top)
-      if not run.is_marked { latest = max(latest, try cleared.get(index)) }
+      if not run.is_marked() { latest = max(latest, try cleared.get(index)) }
     }
   }
 
