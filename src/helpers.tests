@@ -1,6 +1,6 @@
 // Helpers that the tests share.
 import random
-import ./clock
+import ./clock { Time }
 import ./input
 import ./mountain { JunctionId, Mark, Mountain, Patroller }
 
@@ -54,11 +54,12 @@ pub fn with_random_bases(take mountain: Mountain, seed: Int) -> Mountain {
   mountain
 }
 
-// Marks about half of the runs as cleared, and keeps the marks that count.
+// Marks about half of the runs as cleared, some with a time, and keeps the marks that count.
 pub fn with_random_marks(take mountain: Mountain, seed: Int) -> Mountain {
   var rng = random.stream(u64(seed), 2)
   for edit run in mountain.runs {
-    run.mark = if rng.chance(0.5) { Mark {} } else { none }
+    by: Time? = if rng.chance(0.5) { rng.below(20) } else { none }
+    if rng.chance(0.5) { run.mark = Mark { by } }
   }
 
   mountain.with_marks_that_count()

@@ -85,12 +85,17 @@ spec fn is_cleared_by(routes: [Route], run: Int, time: Int) -> Bool {
   }
 }
 
-// The leg waits for each unmarked run that leads to its start, directly or by way of marked runs.
+// By that time the run has been cleared in the plan, or it's marked, and with no later time.
+spec fn is_finished_by(mountain: Mountain, routes: [Route], id: Int, time: Int) -> Bool {
+  run = mountain.runs.get(id) else return false
+  mark = run.mark else return is_cleared_by(routes, id, time)
+  not (mark.by is some(end) and end > time)
+}
+
+// The leg waits for each run that leads to its start, directly or by way of marked runs.
 spec fn waits_for_feeders(mountain: Mountain, routes: [Route], leg: Leg) -> Bool {
   every feeder, run in mountain.runs {
-    if not run.is_marked() and mountain.spills(run.bottom, leg.from) {
-      is_cleared_by(routes, feeder, leg.start)
-    }
+    if mountain.spills(run.bottom, leg.from) { is_finished_by(mountain, routes, feeder, leg.start) }
   }
 }
 
@@ -181,14 +186,13 @@ spec fn is_descent(mountain: Mountain, descent: [Size]) -> Bool {
 }
 
 // The harm that the order is there to prevent: when someone starts to clear a run, there's no
-// run, however far above it, that's neither marked nor cleared. It makes no difference if the runs
-// in between are marked, since a stray skier could still come down those.
+// run, however far above it, that isn't finished. It makes no difference if the runs in between are
+// marked, since a stray skier could still come down those.
 pub proof fn nobody_is_left_above(plan: Plan, descent: [Size], who: Size, step: Size) {
   require descent.size > 1, is_descent(plan.mountain, descent)
   require who < plan.routes.size, step < plan.routes[who].size
   require clears(plan.routes[who][step], descent[descent.size - 1])
-  claim plan.mountain.runs[descent[0]].is_marked()
-    or is_cleared_by(plan.routes, descent[0], plan.routes[who][step].start)
+  claim is_finished_by(plan.mountain, plan.routes, descent[0], plan.routes[who][step].start)
 
   spec leg = plan.routes[who][step]
   spills_to_itself(plan.mountain, leg.from)
@@ -209,7 +213,7 @@ proof fn cleared_from_the_top(plan: Plan, descent: [Size], time: Int) {
   require descent.size > 0, is_descent(plan.mountain, descent)
   require is_swept_from(plan, plan.mountain.runs[descent[descent.size - 1]].bottom, time)
   claim is_swept_from(plan, plan.mountain.runs[descent[0]].top, time)
-  claim plan.mountain.runs[descent[0]].is_marked() or is_cleared_by(plan.routes, descent[0], time)
+  claim is_finished_by(plan.mountain, plan.routes, descent[0], time)
 
   if descent.size > 1 { cleared_from_the_top(plan, descent[1..], time) }
   one_run_up(plan, descent[0], time)
@@ -218,7 +222,7 @@ proof fn cleared_from_the_top(plan: Plan, descent: [Size], time: Int) {
 proof fn one_run_up(plan: Plan, id: Size, time: Int) {
   require id < plan.mountain.runs.size, is_swept_from(plan, plan.mountain.runs[id].bottom, time)
   claim is_swept_from(plan, plan.mountain.runs[id].top, time)
-  claim plan.mountain.runs[id].is_marked() or is_cleared_by(plan.routes, id, time)
+  claim is_finished_by(plan.mountain, plan.routes, id, time)
 
   spec run = plan.mountain.runs[id]
   if run.is_marked() {

@@ -59,6 +59,20 @@ test "a marked run isn't missed, waited for or cleared again" {
   expect Plan.checked(mountain, [[], [clear_right]]) is none
 }
 
+test "a run waits for the time of a mark above it, even by way of marks with none" {
+  mountain = mountain_of("""
+    run First: A -> B, 4 min
+    run Second: B -> C, 9 min
+    run Last: C -> D, 3 min
+    cleared run First: by 00:05
+    cleared run Second{each("", ": by 00:02")}
+    patroller Ben: C, starts 00:01
+    """)
+  start: Time = each(4, 5)
+  ben: Route = [leg_of(:clear(RunId(2)), 2, 3, start, start + 3)]
+  expect (Plan.checked(mountain, [ben]) is not none) == (start == 5)
+}
+
 test "a ride can end just as its lift stops, but no later" {
   lap = [clear_left, leg_of(:ride(LiftId(0)), 1, 0, 5, 10)]
   expect verdict(lap, [], lift_stops: "00:10") == [right, lower]

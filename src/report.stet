@@ -171,6 +171,7 @@ spec fn shows_leg(row: [Text], plan: Plan, who: Int, leg: Leg) -> Bool {
   row[1] == "CLEAR"
     and row[2] == plan.mountain.runs[id].name
     and names_feeders(row[row.size - 1], plan, who, leg.from)
+    and names_timed_marks(row[row.size - 1], plan, leg.from)
 }
 
 // The text has each run into the junction that someone other than `who` clears, and their name.
@@ -181,6 +182,15 @@ spec fn names_feeders(text: [u8], plan: Plan, who: Int, junction: JunctionId) ->
       if other != who and plan.mountain.spills(leg.to, junction) and leg.action is :clear(id) {
         text.contains("{plan.mountain.runs[id].name} ({plan.mountain.patrollers[other].name})")
       }
+    }
+  }
+}
+
+// The text has each run whose mark has a time, and that time, if it leads to the junction.
+spec fn names_timed_marks(text: [u8], plan: Plan, junction: JunctionId) -> Bool {
+  every run in plan.mountain.runs {
+    if plan.mountain.spills(run.bottom, junction) and run.mark?.by is some(time) {
+      text.contains("{run.name} (by {clock.show(time)})")
     }
   }
 }
@@ -209,7 +219,7 @@ fn leg_row(plan: Plan, who: Size, leg: Leg) -> List<Text> {
 // are none. Real times slip, and it's those runs that have to be waited for, whatever the clock
 // says.
 fn after_note(plan: Plan, who: Size, junction: JunctionId) -> Text {
-  claim names_feeders(result, plan, who, junction)
+  claim names_feeders(result, plan, who, junction) and names_timed_marks(result, plan, junction)
 
   catchment = plan.mountain.catchment(junction)
   var note = ""

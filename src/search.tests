@@ -63,14 +63,15 @@ fn best_outcome(mountain: Mountain, people: List<Person>, cleared: Map<Int, Int>
   best
 }
 
-// When no unmarked run is left anywhere above the junction.
+// When every run anywhere above the junction is finished.
 fn feeders_end(mountain: Mountain, cleared: Map<Int, Int>, junction: JunctionId) -> Int? {
   var latest = 0, above = Set.of([junction])
   for _ in mountain.junctions {
     for index, run in mountain.runs {
       if not above.has(run.bottom) { continue }
       above.add(run.top)
-      if not run.is_marked() { latest = max(latest, try cleared.get(index)) }
+      end = if run.mark is some(mark) { mark.by else 0 } else { try cleared.get(index) }
+      latest = max(latest, end)
     }
   }
 

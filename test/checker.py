@@ -33,18 +33,18 @@ def counted(count, noun):
 class Day:
     """The open runs, the open lifts and the patrollers, each by name. Junction 7 is named J7.
 
-    `homes` has the base of each patroller whose line names one, and `marks` has the open runs that
-    are marked as cleared. `marked` has those whose marks count, and `ignored` has the unmarked runs
-    that lead down to each of the others.
+    `homes` has the base of each patroller whose line names one, `marks` has the open runs that are
+    marked as cleared, and `times` has the time of each mark that gives one. `marked` has the runs
+    whose marks count, and `ignored` has the unmarked runs that lead down to each of the others.
     """
 
-    def __init__(self, runs, lifts, patrollers, bases=(), homes=(), marks=()):
+    def __init__(self, runs, lifts, patrollers, bases=(), homes=(), marks=(), times=()):
         self.runs, self.lifts, self.patrollers = runs, lifts, patrollers
-        self.bases, self.homes, self.marks = bases, dict(homes), set(marks)
-        above = {name: self.leading_to(runs[name].source, self.marks) for name in self.marks}
+        self.bases, self.homes, self.marks, self.times = bases, dict(homes), set(marks), dict(times)
+        above = {m: self.leading_to(runs[m].source, self.marks) - self.marks for m in self.marks}
         self.ignored = {name: unmarked for name, unmarked in above.items() if unmarked}
         self.marked = self.marks - self.ignored.keys()
-        self.feeders = functools.cache(lambda junction: self.leading_to(junction, self.marked))
+        self.above = functools.cache(lambda junction: self.leading_to(junction, self.marked))
         self.links_from = collections.defaultdict(list)
         for link in [*runs.values(), *lifts.values()]:
             self.links_from[link.source].append(link)
@@ -60,16 +60,29 @@ class Day:
         for base in self.bases:
             yield f"base J{base}"
         for name in sorted(self.marks):
-            yield f"cleared run {name}"
+            by = f": by {show(self.times[name])}" if name in self.times else ""
+            yield f"cleared run {name}{by}"
 
     def leading_to(self, junction, marked):
-        """The unmarked runs that end at the junction, or lead to it by marked runs alone."""
+        """The runs that end at the junction, or lead to it by marked runs alone."""
         above, size = {junction}, 0
         while size < len(above):
             size = len(above)
             above |= {self.runs[m].source for m in marked if self.runs[m].target in above}
-        into = [name for name, run in self.runs.items() if run.target in above]
-        return [name for name in into if name not in marked]
+        return {name for name, run in self.runs.items() if run.target in above}
+
+    def feeders(self, junction):
+        """The runs above the junction that have to be cleared in the plan."""
+        return self.above(junction) - self.marked
+
+    def timed_marks(self, junction):
+        marks = self.above(junction) & self.marked
+        return {name: self.times[name] for name in marks if name in self.times}
+
+    def safe_at(self, junction, cleared):
+        """When every run above the junction is finished, which may be never."""
+        ends = [cleared[f].end if f in cleared else math.inf for f in self.feeders(junction)]
+        return max([0, *ends, *self.timed_marks(junction).values()])
 
     def arrivals(self, people):
         """Returns the earliest arrival at each junction, from any of the (junction, time) pairs."""
@@ -103,7 +116,7 @@ class Day:
     def is_in_loop(self, name):
         above, queue = set(), [name]
         while queue:
-            new = set(self.feeders(self.runs[queue.pop()].source)) - above
+            new = self.feeders(self.runs[queue.pop()].source) - above
             above |= new
             queue += new
         return name in above
@@ -160,10 +173,10 @@ def check_route(day, who, rows, cleared):
 def check_clearing(day, who, row, arrived, cleared):
     name, _, *notes = row.cells
     assert name not in day.marked, row
-    feeders = day.feeders(day.runs[name].source)
-    assert all(feeder in cleared for feeder in feeders), row
-    assert row.start == max([arrived] + [cleared[feeder].end for feeder in feeders]), row
-    others = [f"{name} ({cleared[name].by})" for name in feeders if cleared[name].by != who]
+    top = day.runs[name].source
+    assert row.start == max(arrived, day.safe_at(top, cleared)), row
+    others = [f"{run} ({cleared[run].by})" for run in day.feeders(top) if cleared[run].by != who]
+    others += [f"{run} (by {show(time)})" for run, time in day.timed_marks(top).items()]
     if others:
         [note] = notes
         assert note.startswith("after ") and sorted(note[6:].split(", ")) == sorted(others), row
@@ -203,7 +216,7 @@ def check_missed(day, missed, lines, cleared, free):
         elif not any(day.can_clear(who, start, run) for who, start in day.patrollers.items()):
             true = [f"nobody could get home from J{run.target} after clearing it"]
         else:
-            safe_at = max((cleared[feeder].end for feeder in day.feeders(top)), default=0)
+            safe_at = day.safe_at(top, cleared)
             for who in free if top in still_in_reach else []:
                 assert not day.can_clear(who, free[who], run, safe_at), f"{who} could clear{name}"
             true = ["no way was found to clear it and get home without missing another run"]
@@ -233,14 +246,15 @@ def check_plan(day, text):
     assert under_it == home_lines(day, routes, stranded), under_it
 
     missed = day.runs.keys() - day.marked - cleared.keys()
-    finish = max((clearing.end for clearing in cleared.values()), default=None)
+    times = [time for name, time in day.times.items() if name in day.marked]
+    finish = max([clearing.end for clearing in cleared.values()] + times, default=None)
     open_runs = counted(len(day.runs), "open run")
     if missed:
         assert headline == f"INCOMPLETE: {len(missed)} of {open_runs} will NOT be cleared."
         check_missed(day, missed, missed_lines, cleared, free)
     elif stranded:
         assert headline == "INCOMPLETE: no run is missed, but not everyone can get home."
-    elif cleared:
+    elif finish is not None:
         assert headline == f"COMPLETE: {open_runs}, all cleared by {show(finish)}."
     elif day.runs:
         assert headline == f"COMPLETE: {open_runs}, all already cleared."

@@ -3,12 +3,13 @@
 
 Runs and lifts are closed, people start at different times, lifts stop too soon, some runs form
 loops and some sweeps go past midnight. Each day's lines are shuffled, and split between two files.
-Some days have bases, which not everyone can get to, and some have runs marked as cleared.
+Some days have bases, which not everyone can get to, and some have runs marked as cleared, with
+or without times.
 """
 import collections
 import random
 
-from checker import Day, Link, Patroller, plan_and_check
+from checker import Day, Link, Patroller, plan_and_check, show
 
 
 def make_day(rng, junction_count, run_count, patroller_count):
@@ -50,9 +51,14 @@ def try_day(seed, junction_count, run_count, patroller_count, base_count=0, mark
     lifts = close_some(rng, "lift", whole.lifts, lines)
     marked = [name for name in whole.runs if marked_share and rng.random() < marked_share]
     lines += [f"cleared run {rng.choice([name, name.lower()])}" for name in marked]
+    start = min((patroller.starts for patroller in whole.patrollers.values()), default=0)
+    timed = [(name, start + rng.randrange(40)) for name in marked * 2 if rng.random() < 0.3]
+    lines += [f"cleared run {name}: by {show(time)}" for name, time in timed]
+    latest = dict(sorted(timed))
     rng.shuffle(lines)
     split = rng.randint(0, len(lines))
-    day = Day(runs, lifts, whole.patrollers, whole.bases, whole.homes, runs.keys() & marked)
+    marks = runs.keys() & marked
+    day = Day(runs, lifts, whole.patrollers, whole.bases, whole.homes, marks, latest)
     return plan_and_check(day, [lines[:split], lines[split:]])
 
 
@@ -76,7 +82,7 @@ outcomes += [try_day(seed, 16, 60, 10, seed, marked_share=0.5) for seed in range
 # The days have to bring out each kind of line, or part of the check would never run.
 PHRASES = ["no run is open", "in a loop", "fed by", "nobody can", "get anyone", "), ", "24:"]
 PHRASES += ["Everyone is", "NO WAY", "not everyone", "nobody could", "and get home", "clears 0"]
-PHRASES += ["already cleared"]
+PHRASES += ["already cleared", "(by "]
 seen = collections.Counter()
 for outcome in outcomes:
     seen["complete"] += not outcome.missed

@@ -12,7 +12,10 @@ from stranded import timed_plan
 
 
 def rest_of(day, text, time):
-    """Everyone ends the leg that they're on at that time, and what they've cleared is marked."""
+    """Everyone ends the leg that they're on at that time, and what they've cleared is marked.
+
+    A run that someone is still clearing is marked with the time that they'll finish it.
+    """
     done = {}
     for section in text.split("\n\n")[1:]:
         heading, *lines = section.splitlines()
@@ -23,7 +26,9 @@ def rest_of(day, text, time):
     for who, legs in done.items():
         if legs:
             team[who] = Patroller(int(legs[-1].cells[1].rpartition("J")[2]), legs[-1].end)
-    return Day(day.runs, day.lifts, team, marks=find_clearings(done))
+    marks = find_clearings(done)
+    times = {name: clearing.end for name, clearing in marks.items() if clearing.end > time}
+    return Day(day.runs, day.lifts, team, marks=marks, times=times)
 
 
 def expect_complete(day):
