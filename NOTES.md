@@ -3,8 +3,8 @@
 ## Rules that must always hold
 1. Nobody is on a lift after it has stopped.
 2. Nobody starts to clear a run until every open run that feeds into it has been cleared to its
-   bottom, so a stray skier can't come down behind the sweep. A run that's marked as cleared isn't
-   waited for.
+   bottom, so a stray skier can't come down behind the sweep. A run that's marked as cleared is
+   waited for until its mark's time, if it has one, and so are the marked runs above it.
 3. Skiing a run just to get somewhere never counts as clearing it.
 4. Every open run is marked as cleared or is cleared in the plan, or else the plan says that it's
    incomplete and names exactly the runs that were missed.
@@ -50,7 +50,11 @@
   Otherwise none of its marks count, and all of it is missed.
 - A run that's both closed and marked is simply closed.
 - The first line counts marked runs among the open ones. It says "all already cleared" if the plan
-  is complete, and there are open runs but all of them are marked.
+  is complete, and there are open runs but all of them are marked, with no times.
+- An `after` note has the runs that other people clear first, and then the marks that have times.
+- A mark's time is taken as it's written, even if it's before everyone starts. A bad one is refused
+  even on a closed run.
+- The marks' times play no part in ranking plans, or in choosing the reason for a missed run.
 
 ## Rules for getting home
 These apply only when there's a base. With none, a route ends at its last run.

@@ -43,19 +43,30 @@ Those who are named had no way home from the start. They may still clear runs, s
 where they end up, and the plan is `INCOMPLETE`. With no base, a route ends at its last run.
 
 ## Planning again partway through
-Give everyone's new place and starting time, and mark each run that has been swept:
+Give everyone's new place and starting time, and mark each run that has been swept. If someone is
+still on a run, say when they'll finish it:
 
     cleared run Headwall
+    cleared run Skyline: by 16:26
 
-A marked run is still open, so anyone may ski it to get somewhere. It gets no `CLEAR` row, isn't
-missed, and nobody waits for it. The first line counts it among the open runs, and `all cleared by`
-is the end of this plan's last clearing. If every open run is marked, a complete plan begins:
+A marked run is still open, so anyone may ski it to get somewhere. It gets no `CLEAR` row and isn't
+missed. If its mark has a time, nobody starts before then to clear a run that it feeds, directly or
+through other marked runs. That row's `after` note includes `Skyline (by 16:26)`, whether or not
+anyone waits. Of several marks for one run, the latest time counts.
+
+The first line counts marked runs among the open ones, and `all cleared by` is the latest of this
+plan's last clearing and the marks' times. If every open run is marked, and no mark has a time, a
+complete plan begins:
 
     COMPLETE: 3 open runs, all already cleared.
 
 A mark doesn't count if an unmarked open run leads down to its run, directly or through marked runs,
 since a stray skier could have come down since. That run is treated as unmarked, so it's cleared
 again or missed. It gets a warning on standard error, which doesn't affect the exit code.
+
+Times never decide whether a mark counts. So a mark below one with a later time still counts: leave
+it off if its run was swept too soon. A time on a closed run, or on a mark that doesn't count, is
+ignored.
 
 ## The files
 Give any number of text files, which are read as one. Their lines can be in any order:
@@ -71,6 +82,7 @@ Give any number of text files, which are read as one. Their lines can be in any 
     closed run Headwall
     closed lift Summit Chair
     cleared run Headwall
+    cleared run Headwall: by 16:26
 
 - Every junction has to be declared, so that a typo can't hide that one run feeds another.
 - Any number of junctions can be bases. A patroller's home is any base, unless their line names one.

@@ -19,6 +19,7 @@ import ./travel { Travel }
 //     patroller Ben: Summit, starts 16:00, home Village
 //     closed run Upper Ridge
 //     cleared run Main Street
+//     cleared run Headwall: by 16:26
 //
 // Exits with 0 if the plan is complete, 1 if a run is missed or someone can't get home, and 2 for
 // bad input.

@@ -309,7 +309,10 @@ fn check_leg(mountain: Mountain, leg: Leg) -> Bool {
 fn check_order(mountain: Mountain, routes: [Route]) -> Bool {
   claim result == feeders_come_first(mountain, routes)
 
-  ends = List.filled_by(mountain.runs.size, run => cleared_at(routes, run))
+  ends: List<Time?> = List.filled_by(mountain.runs.size, id => {
+    if mountain.runs[id].mark is some(mark) { mark.by else 0 } else { cleared_at(routes, id) }
+  })
+
   for route in routes {
     for leg in route {
       if leg.action is :clear(_) and not check_feeders(mountain, ends, leg) { return false }
@@ -319,11 +322,11 @@ fn check_order(mountain: Mountain, routes: [Route]) -> Bool {
   true
 }
 
-// `ends` has when each run has been cleared, if it ever is.
+// `ends` has when each run is finished, if it ever is.
 fn check_feeders(mountain: Mountain, ends: [Time?], leg: Leg) -> Bool {
   catchment = mountain.catchment(leg.from)
   for feeder, run in mountain.runs {
-    if run.is_marked() or not catchment.has(run.bottom) { continue }
+    if not catchment.has(run.bottom) { continue }
     if not (ends[feeder] is some(end) and end <= leg.start) { return false }
   }
 

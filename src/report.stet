@@ -45,9 +45,8 @@ fn headline(plan: Plan) -> Text {
   }
 
   if plan.mountain.runs.is_empty() { return "COMPLETE: no run is open." }
-  finish = plan.routes
-      .filter_map(route => route.last_where(leg => leg.action is :clear(_))?.end)
-      .max()
+  clearings = plan.routes.filter_map(route => route.last_where(leg => leg.action is :clear(_))?.end)
+  finish = (clearings + plan.mountain.runs.filter_map(run => run.mark?.by)).max()
     else return "COMPLETE: {open}, all already cleared."
   "COMPLETE: {open}, all cleared by {clock.show(finish)}."
 }
@@ -215,9 +214,9 @@ fn leg_row(plan: Plan, who: Size, leg: Leg) -> List<Text> {
   }
 }
 
-// Names the runs into the junction's catchment that other patrollers clear, or is empty if there
-// are none. Real times slip, and it's those runs that have to be waited for, whatever the clock
-// says.
+// Names the runs into the junction's catchment that other patrollers clear, and then those whose
+// marks have times, or is empty if there are none. Real times slip, and it's those runs that have
+// to be waited for, whatever the clock says.
 fn after_note(plan: Plan, who: Size, junction: JunctionId) -> Text {
   claim names_feeders(result, plan, who, junction) and names_timed_marks(result, plan, junction)
 
@@ -229,6 +228,13 @@ fn after_note(plan: Plan, who: Size, junction: JunctionId) -> Text {
         note += if note.is_empty() { "after " } else { ", " }
         note += "{plan.mountain.runs[id].name} ({plan.mountain.patrollers[other].name})"
       }
+    }
+  }
+
+  for run in plan.mountain.runs {
+    if run.mark?.by is some(time) and catchment.has(run.bottom) {
+      note += if note.is_empty() { "after " } else { ", " }
+      note += "{run.name} (by {clock.show(time)})"
     }
   }
 

@@ -181,6 +181,24 @@ test "a missed run whose mark doesn't count is named as the feeder of the next" 
     """
 }
 
+test "`after` names each mark above that has a time, even if nobody waits for it" {
+  text = report_on(mountain_of("""
+    run High: A -> B, 1 min
+    run Link: B -> C, 1 min
+    run Aside: B -> F, 1 min
+    run Glade: E -> C, 2 min
+    run Home: C -> D, 3 min
+    cleared run High: by 15:50
+    cleared run Link
+    cleared run Aside: by 16:30
+    patroller Ana: E, starts 16:00
+    patroller Ben: C, starts 16:02
+    """))
+  expect text.starts_with("COMPLETE: 5 open runs, all cleared by 16:30.\n")
+  expect text.lines().filter(line => line.contains("after"))
+    == ["  16:02-16:05  CLEAR  Home  C -> D  after Glade (Ana), High (by 15:50)"]
+}
+
 test "names every missed run, however many there are" {
   names = List.filled_by(500, index => "R{index}")
   text = report_on(mountain_of(names.map(name => "run {name}: A -> B, 1 min").join("\n")))

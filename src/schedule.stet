@@ -21,10 +21,20 @@ pub data Score {
 pub Score is Ordered
 
 // What the marked runs mean for a schedule. It's worked out once, for the whole search.
-pub data Marks { count: Size }
+pub data Marks {
+  count: Size,
+  safe_at: List<Time?>,  // For each junction, the latest time of a mark above it, or else 0.
+}
 
 pub fn Marks.new(mountain: Mountain) -> Marks {
-  Marks { count: mountain.runs.count(run => run.is_marked()) }
+  var safe_at = List<Time?>.filled(mountain.junctions.size, 0)
+  for top in Set.of(mountain.runs.filter(run => not run.is_marked()).map(run => run.top)) {
+    catchment = mountain.catchment(top)
+    feeders = mountain.runs.filter(run => run.is_marked() and catchment.has(run.bottom))
+    safe_at[Int(top)] = feeders.filter_map(run => run.mark?.by).max() else 0
+  }
+
+  Marks { count: mountain.runs.count(run => run.is_marked()), safe_at }
 }
 
 // Where a patroller is, after the jobs so far.
@@ -75,7 +85,7 @@ pub fn assign(mountain: Mountain, marks: Marks, travel: Travel, edit jobs: [Job]
 
   // When all the runs into each junction are clear. It's none if one of them was missed, or nobody
   // can get there any more.
-  var safe_at = List<Time?>.filled(mountain.junctions.size, 0)
+  var safe_at = copy marks.safe_at
   var missed = mountain.runs.size - marks.count, finish: Time = 0, refusals = 0
 
   for edit job in jobs {
