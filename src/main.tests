@@ -585,3 +585,52 @@ test "a mark's bad time is refused, with its file and line" with scenarios {
   mistake = `expected a 24-hour time, as in "by 16:30", not "by 16:61"`
   expect_result(three_pitches, today, refusal("sweep: today.txt:2: {mistake}\n"))
 }
+
+const no_shuttle = """
+  junction Summit
+  junction Bowl
+  junction Village
+  junction East
+  base Village
+  base East
+  run Main: Summit -> Village, 5 min
+  run Back: Summit -> Bowl, 4 min
+  lift Shuttle: Village -> East, 10 min, stops 18:00
+  closed lift Shuttle
+  """
+
+test "someone who can't get home isn't sent away from every other base" with scenarios {
+  today = "patroller Ana: Summit, starts 16:00, home East"
+  stdout = """
+    INCOMPLETE: 1 of 2 open runs will NOT be cleared.
+    NO WAY HOME: Ana at Village.
+
+    Runs missed
+      Back: nobody could get home from Bowl after clearing it
+
+    Ana: clears 1 run, 5 min on the move, ends at Village
+      16:00-16:05  CLEAR  Main  Summit -> Village
+
+    """
+  expect_result(no_shuttle, today, CommandResult { exit_code: 1, stdout })
+}
+
+test "someone who can't get home goes to another base, if they can reach one" with scenarios {
+  today = """
+    cleared run Main
+    cleared run Back
+    patroller Ana: Summit, starts 16:20, home East
+    patroller Ben: Bowl, starts 16:20, home East
+    """
+  stdout = """
+    INCOMPLETE: no run is missed, but not everyone can get home.
+    NO WAY HOME: Ana at Village, Ben at Bowl.
+
+    Ana: clears 0 runs, 5 min on the move, ends at Village
+      16:20-16:25  ski  Main  Summit -> Village  travel only
+
+    Ben: at Bowl, with no run to clear
+
+    """
+  expect_result(no_shuttle, today, CommandResult { exit_code: 1, stdout })
+}
