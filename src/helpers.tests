@@ -90,15 +90,18 @@ pub fn earliest_arrival(
   reached.get(to)
 }
 
-// When the patroller could first be home, by that model.
+// When the patroller could first be home, by that model. Any base will do for someone who can't get
+// to their own from the start.
 pub fn earliest_home(
   mountain: Mountain,
   patroller: Patroller,
   from: JunctionId,
   leaving: Int,
 ) -> Int? {
-  mountain.bases
-    .filter(base => patroller.home is none or patroller.home == base)
-    .filter_map(base => earliest_arrival(mountain, from, base, leaving))
-    .min()
+  if patroller.home is some(home)
+      and earliest_arrival(mountain, patroller.junction, home, patroller.starts) is not none {
+    return earliest_arrival(mountain, from, home, leaving)
+  }
+
+  mountain.bases.filter_map(base => earliest_arrival(mountain, from, base, leaving)).min()
 }

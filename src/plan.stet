@@ -26,6 +26,7 @@ pub type Plan {
   claim feeders_come_first(@mountain, @routes)
   claim none_is_cleared_twice(@mountain, @routes)
   claim nobody_loses_their_way_home(@mountain, @routes)
+  claim nobody_loses_their_way_to_a_base(@mountain, @routes)
   claim lists_missed_runs(@mountain, @routes, @missed)
   claim lists_stranded(@mountain, @routes, @stranded)
 
@@ -161,6 +162,15 @@ spec fn nobody_loses_their_way_home(mountain: Mountain, routes: [Route]) -> Bool
   }
 }
 
+// Nobody is left out on the mountain who could have got to a base, whichever one is their home.
+spec fn nobody_loses_their_way_to_a_base(mountain: Mountain, routes: [Route]) -> Bool {
+  every who, patroller in mountain.patrollers {
+    if routes.get(who) is some(route) and not mountain.bases.has(destination(patroller, route)) {
+      not has_way_home(mountain, Patroller { ..patroller, home: none })
+    }
+  }
+}
+
 spec fn is_stranded(mountain: Mountain, routes: [Route], who: Int) -> Bool {
   mountain.bases.size > 0
     and mountain.patrollers.get(who) is some(patroller)
@@ -244,7 +254,8 @@ pub fn Plan.checked(mountain: Mountain, routes: [Route]) -> Plan? {
       and lifts_are_running(mountain, routes)
       and feeders_come_first(mountain, routes)
       and none_is_cleared_twice(mountain, routes)
-      and nobody_loses_their_way_home(mountain, routes))
+      and nobody_loses_their_way_home(mountain, routes)
+      and nobody_loses_their_way_to_a_base(mountain, routes))
   claim if result is some(plan) { plan.mountain == mountain and plan.routes == routes }
 
   if routes.size != mountain.patrollers.size { return none }

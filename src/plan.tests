@@ -89,12 +89,13 @@ test "a route that can't be followed is refused" {
   expect Plan.checked(fork("01:00"), [[clear_left]]) is none  // Ben has no route.
 }
 
-test "routes are refused if they leave someone out who could have got home" {
+test "routes are refused if they leave someone out who could have got to a base" {
   (stops, home, is_refused) = each(
     ("00:10", "", true),
     ("00:09", "", false),
     ("00:10", ", home C", true),
-    ("00:10", ", home D", false),
+    ("00:10", ", home D", true),
+    ("00:09", ", home D", false),
   )
   mountain = mountain_of("""
     base C
@@ -113,4 +114,6 @@ test "someone whose home is named isn't home at another base" {
     + "patroller Ana: A, starts 00:01"
   expect Plan.checked(mountain_of(lines), [[clear_left]])?.stranded == []
   expect Plan.checked(mountain_of("{lines}, home C"), [[clear_left]]) is none
+  expect Plan.checked(mountain_of("base F\n{lines}, home F"), [[clear_left]])?.stranded
+    == [PatrollerId(0)]
 }

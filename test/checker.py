@@ -99,10 +99,16 @@ class Day:
     def homes_of(self, who):
         return [self.homes[who]] if who in self.homes else self.bases
 
+    def goals_of(self, who):
+        """Where they have to end: at home, or at any base if they never had a way home."""
+        if who in self.homes and self.homes[who] in self.arrivals([self.patrollers[who]]):
+            return [self.homes[who]]
+        return self.bases
+
     def home_by(self, who, position):
-        """Returns the earliest arrival home from a (junction, time) pair, or None."""
+        """Returns the earliest arrival at a goal from a (junction, time) pair, or None."""
         reached = self.arrivals([position]) if self.bases else {}
-        return min((reached[home] for home in self.homes_of(who) if home in reached), default=None)
+        return min((reached[goal] for goal in self.goals_of(who) if goal in reached), default=None)
 
     def can_clear(self, who, position, run, not_before=0):
         """Whether they could go from there and clear the run, without losing their way home."""
@@ -165,7 +171,7 @@ def check_route(day, who, rows, cleared):
     if day.home_by(who, day.patrollers[who]) is None:
         assert set_off == (junction, now), f"{who} goes on after the last run"
     else:
-        assert junction in day.homes_of(who), f"{who} is stranded"
+        assert junction in day.goals_of(who), f"{who} is stranded"
         assert now == day.home_by(who, set_off), f"{who} doesn't take the quickest way home"
     return set_off, junction
 
