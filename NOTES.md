@@ -11,7 +11,7 @@
 5. Every route can be followed: it begins where and when its patroller does, each leg begins where
    the last one ended and takes its full time, and none uses a closed run or lift.
 6. When there's a base, everyone who could get home from where and when they start ends at their
-   home, even if a run is missed for it.
+   home, even if a run is missed for it. Anyone else who could get to a base ends at one.
 7. A plan says COMPLETE only if every open run is marked or cleared and, when there's a base,
    everyone gets home. It names exactly those who don't.
 8. No mark counts below an unmarked open run. Everywhere else in these rules, a marked run is one
@@ -62,9 +62,12 @@ These apply only when there's a base. With none, a route ends at its last run.
   is bad input, and so is a home that isn't a base, even in files that have no base.
 - Straight after their last run, or at their starting time if they have none, each patroller takes
   the quickest way home. It counts as minutes on the move.
-- Someone who has no way home from the start may still clear runs, and stops after the last one.
-- Someone who never had a way home can't lose it. So if they can reach a missed run's top, its
-  reason is "no way was found to clear it and get home", and never "nobody could get home".
+- Someone who can't reach their own home from the start, but can reach another base, is planned as
+  though any base were home, and that goes for the reasons for missed runs too. They're still named
+  as having no way home.
+- Someone who can't reach any base from the start may still clear runs, and stops after the last.
+  They have no way home to lose. So if they can reach a missed run's top, its reason is "no way was
+  found to clear it and get home", and never "nobody could get home".
 - The best plan misses the fewest runs, then ends its last clearing first, then ends the last leg of
   any route first, and then has the least and most even work.
 - The second line names everyone with no way home, and where they end up. If there's nobody to name,

@@ -39,8 +39,10 @@ missed sooner than strand someone. The second line is then one of these:
     Everyone is home by 16:35.
     NO WAY HOME: Ana at Bowl, Chloe at Bowl.
 
-Those who are named had no way home from the start. They may still clear runs, so the line says
-where they end up, and the plan is `INCOMPLETE`. With no base, a route ends at its last run.
+Those who are named had no way home from the start, so the plan is `INCOMPLETE`, and the line says
+where they end up. If they can reach another base, they're planned as though any base were home. If
+they can reach none, they may still clear runs, and stop after the last. So does everyone if there's
+no base.
 
 ## Planning again partway through
 Give everyone's new place and starting time, and mark each run that has been swept. If someone is

@@ -266,6 +266,7 @@ pub fn Plan.checked(mountain: Mountain, routes: [Route]) -> Plan? {
   if not check_order(mountain, routes) or not check_repeats(mountain, routes) { return none }
   stranded = find_stranded(mountain, routes)
   if stranded.any(id => can_get_home(mountain, mountain.patrollers[id])) { return none }
+  if not check_bases(mountain, routes) { return none }
   Plan { mountain, routes, missed: find_missed(mountain, routes), stranded }
 }
 
@@ -350,6 +351,19 @@ fn check_repeats(mountain: Mountain, routes: [Route]) -> Bool {
   for run in 0..mountain.runs.size {
     times = routes.sum(route => route.count(leg => leg.action is :clear(id) and Int(id) == run))
     if times > 1 or (times > 0 and mountain.runs[run].is_marked()) { return false }
+  }
+
+  true
+}
+
+fn check_bases(mountain: Mountain, routes: [Route]) -> Bool {
+  require routes.size == mountain.patrollers.size
+  claim result == nobody_loses_their_way_to_a_base(mountain, routes)
+
+  if mountain.bases.is_empty() { return true }
+  for who, patroller in mountain.patrollers {
+    if mountain.bases.has(end_of(patroller, routes[who])) { continue }
+    if can_get_home(mountain, Patroller { ..patroller, home: none }) { return false }
   }
 
   true

@@ -71,7 +71,7 @@ test "a run is missed sooner than strand someone, but others from its top are st
   expect missed_names("{lines}\nlift Chair: C -> D, 5 min, stops 16:20") == ["Bowl"]
 }
 
-test "someone who never had a way home still clears runs, and stops after the last" {
+test "someone who can reach no base still clears runs, and stops after the last" {
   plan =
     plan_for(mountain_of("{fork}\nbase F\nclosed run Left\nlift Up: C -> A, 1 min, stops 17:00"))
   expect plan.routes[0].map(leg => leg.action) == [:clear(RunId(0)), :clear(RunId(1))]

@@ -127,7 +127,7 @@ test "with a base, the reasons about a loop, a feeder and a top out of reach sti
   ]
 }
 
-test "someone who never had a way home can't lose it, so they could have cleared the run" {
+test "someone who can reach no base has no way home to lose, so they could have cleared the run" {
   text = report_on(mountain_of("""
     base F
     run Left: A -> B, 5 min

@@ -29,8 +29,8 @@ type Approaches {
 pub type Travel {
   links: List<Link>,
   to: List<Approaches>,  // To each junction, and last of all to any base.
-  // Where each patroller's home is in `to`. It's none for someone with no way home from the start,
-  // and so for everyone if there's no base.
+  // Where each patroller's home is in `to`. Someone who can't get to their own from the start is
+  // treated as at home at any base. It's none if they can't get to one, or if there's no base.
   homes: List<Size?>,
 }
 
@@ -49,8 +49,9 @@ pub fn Travel.new(mountain: Mountain) -> Travel {
   var homes = List<Size?>()
   for patroller in mountain.patrollers {
     home = patroller.home.map(id => Size(Int(id))) else any_base
-    has_way = to[home].quickest(patroller.junction, patroller.starts) is not none
-    homes.push(if has_way { home } else { none })
+    homes.push([home, any_base].first_where(goal => {
+      to[goal].quickest(patroller.junction, patroller.starts) is not none
+    }))
   }
 
   Travel { links, to, homes }
@@ -176,7 +177,7 @@ pub fn Travel.strands(self, who: PatrollerId, junction: JunctionId, time: Time) 
   @homes[Int(who)] is some(home) and time > @to[home].last_chance[Int(junction)]
 }
 
-// How long the quickest way home takes. Someone who never had a way home stays where they are.
+// How long the quickest way home takes. Someone who can't reach any base stays where they are.
 pub fn Travel.minutes_home(self, who: PatrollerId, from: JunctionId, leaving: Time) -> Int? {
   home = @homes[Int(who)] else return 0
   @to[home].quickest(from, leaving)?.minutes
