@@ -162,6 +162,8 @@ def check_route(day, who, rows, cleared):
             assert row.end <= link.stops and notes == [f"stops {show(link.stops)}"], row
         elif row.verb == "ski":
             assert notes == ["travel only"], row
+            if name not in cleared and name not in day.marked:
+                assert row.start < day.safe_at(junction, cleared), ("it could be cleared", row)
         else:
             assert row.verb == "CLEAR", row
             assert arrived == day.arrivals([set_off])[junction], ("not the quickest way", row)

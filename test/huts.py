@@ -3,8 +3,10 @@
 
 They have to ski down from there in any case, so those runs needn't be missed.
 """
+import random
+
 from checker import Day, Link, Patroller
-from resorts import START
+from resorts import START, make_day
 from stranded import timed_plan
 
 SUMMIT, VILLAGE, HUT = range(3)
@@ -20,6 +22,29 @@ def check_one_hut(run_count, bases, finish):
     assert headline == f"COMPLETE: {len(runs)} open runs, all cleared by {finish}.", headline
 
 
+def check_many_huts(seed):
+    """Everyone has a hut, with one to three runs in a row from it to the foot of an easy resort.
+
+    Above some huts is a marked run, which may be finished only after its patroller starts.
+    """
+    rng = random.Random(seed)
+    resort, foot = make_day(seed, 450, 900, 30), 449
+    runs, team, times = dict(resort.runs), {}, {}
+    for index, who in enumerate(resort.patrollers):
+        above, *way = range(foot + 1 + 4 * index, foot + 1 + 4 * index + rng.randint(2, 4))
+        team[who] = Patroller(way[0], START + rng.randrange(10))
+        for top, bottom in zip(way, way[1:] + [foot]):
+            runs[f"H{top}"] = Link(top, bottom, rng.randint(1, 4))
+        if rng.random() < 0.3:
+            runs[f"M{above}"] = Link(above, way[0], 5)
+            times[f"M{above}"] = START + rng.randrange(10)
+
+    lifts = {name: lift._replace(stops=START + 12 * 60) for name, lift in resort.lifts.items()}
+    outcome, _ = timed_plan(Day(runs, lifts, team, [foot][: seed % 2], marks=times, times=times))
+    print(f"seed {seed}:", outcome.text.partition("\n")[0], flush=True)
+
+
 if __name__ == "__main__":
     check_one_hut(700, [], "18:20")
     check_one_hut(700, [VILLAGE], "18:20")
+    check_many_huts(0)
