@@ -29,6 +29,7 @@
 - Runs that feed each other in a loop can never be cleared, since none can go first. They and the
   runs below them are missed, and the rest of the mountain is still planned. A two-way traverse,
   written as two runs, is such a loop.
+- No run is missed if someone skis it once every run above it is finished. They clear it instead.
 - A tight day may get an incomplete plan though a complete one exists. The plan says that it's
   incomplete, and that "no way was found". `make_day(3, 700, 1000, 100)` in test/resorts.py has no
   slack, and misses one high run and the 354 below it, even with `--effort 10`.

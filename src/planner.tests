@@ -1,4 +1,7 @@
-import ./helpers { earliest_arrival, mountain_of, random_mountain }
+import random
+import ./helpers {
+  earliest_arrival, mountain_of, random_mountain, with_random_bases, with_random_marks,
+}
 import ./mountain { RunId }
 
 fn plan_for(mountain: Mountain) -> Plan { plan_sweep(mountain, Travel(mountain)) }
@@ -94,4 +97,43 @@ test "no run is cleared twice, or missed while someone could still go and clear 
       expect earliest_arrival(mountain, junction, top, free_at) is none
     }
   }
+}
+
+// Jobs given out at random stand in for the search on a large day, as they miss runs needlessly.
+test "no missed run is skied when it could be cleared, and clearing one delays no other" {
+  set_time_limit(120s)
+  var saved = 0
+  for seed in 0..5000 {
+    var mountain = random_mountain(seed, max_runs: 12, max_patrollers: 4)
+    if seed % 2 == 0 { mountain = with_random_bases(mountain, seed) }
+    if seed % 3 == 0 { mountain = with_random_marks(mountain, seed) }
+    travel = Travel(mountain)
+    var jobs = schedule.first_jobs(mountain, travel), rng = random.new(seed)
+    for edit job in jobs {
+      job.patroller = PatrollerId(rng.below(mountain.patrollers.size))
+    }
+
+    (score, _) = schedule.assign(mountain, Marks(mountain), travel, edit jobs)
+    plan = Plan.checked(mountain, routes_for(mountain, travel, jobs)) else panic("seed {seed}")
+    saved += score.missed - plan.missed.size
+
+    for job in jobs {
+      who = job.patroller else continue
+      expect plan.routes[Int(who)].any(
+        leg => leg.action == :clear(job.run) and leg.start == job.start
+      )
+    }
+
+    // The check accepts any safe routes, so it can say whether a leg could have cleared its run.
+    for who, route in plan.routes {
+      for step, leg in route {
+        :ski(id) = leg.action else continue
+        var routes = copy plan.routes
+        routes[who][step].action = :clear(id)
+        expect (seed, Plan.checked(mountain, routes) is none) == (seed, true)
+      }
+    }
+  }
+
+  expect saved > 50  // Or else these days would show nothing.
 }

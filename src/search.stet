@@ -163,7 +163,7 @@ fn without_false_savings(score: Score, best: Score) -> Score {
 }
 
 // Makes neighbors in the list neighbors in time, so that a nearby change is a plausible one.
-fn put_in_time_order(edit jobs: List<Job>) {
+pub fn put_in_time_order(edit jobs: List<Job>) {
   jobs.sort_by_int(job => if job.patroller is none { Int.max_value() } else { job.start })
 }
 
