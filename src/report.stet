@@ -103,8 +103,7 @@ fn missed_section(plan: Plan, travel: Travel) -> Text {
 // Why a run that isn't in a loop was missed.
 fn why_missed(plan: Plan, travel: Travel, run: Run) -> Text {
   mountain = plan.mountain
-  catchment = mountain.catchment(run.top)
-  if plan.missed.first_where(id => catchment.has(mountain.runs[id].bottom)) is some(feeder) {
+  if plan.missed.first_where(id => mountain.runs[id].bottom == run.top) is some(feeder) {
     return "it's fed by {mountain.runs[feeder].name}, which is missed"
   }
 

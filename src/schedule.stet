@@ -23,7 +23,7 @@ pub Score is Ordered
 // What the marked runs mean for a schedule. It's worked out once, for the whole search.
 pub data Marks {
   count: Size,
-  safe_at: List<Time?>,  // For each junction, the latest time of a mark above it, or else 0.
+  safe_at: List<Time?>,  // For each job's top, the latest time of a mark that leads to it, or 0.
 }
 
 pub fn Marks.new(mountain: Mountain) -> Marks {
