@@ -55,7 +55,8 @@
 - An `after` note has the runs that other people clear first, and then the marks that have times.
 - A mark's time is taken as it's written, even if it's before everyone starts. A bad one is refused
   even on a closed run.
-- The marks' times play no part in ranking plans, or in choosing the reason for a missed run.
+- Plans are ranked by their own last clearing, even if a mark's time is later. A run that's missed
+  because waiting for a mark's time would strand someone has the reason "no way was found".
 
 ## Rules for getting home
 These apply only when there's a base. With none, a route ends at its last run.

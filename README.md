@@ -103,19 +103,28 @@ It prefers the plan that misses the fewest runs, then the one that finishes clea
 one whose last leg ends first, and then the one with the least and most even work (the smallest sum
 of squares of each person's minutes on the move).
 
-The search is simulated annealing, so it can overlook the best plan, or even a complete one when the
-lifts leave little slack. If a run is missed because "no way was found", `--effort 10` searches ten
-times as long, which may or may not help. It's meant for up to about 1,000 runs. Even at that size,
-a mountain with no slack can have a third of its runs missed though a complete plan exists (see
-NOTES.md).
+The search is simulated annealing, so it can overlook the best plan (see Limits). But it never
+misses a run that someone skis once the runs above it are finished.
 
 On four cores, 30 runs take under a second, 350 about 4 seconds and 1,000 about 6. When runs are
 being missed it takes up to about seven times as long. Bases make a large resort take up to about
 twice as long. To keep to that, the search is cut shorter when runs are being missed so that people
 can get home, and `--effort` lengthens it again. Planning 1,000 runs again partway through takes up
-to about 10 seconds. It takes longer if hundreds of marked runs lie below unmarked ones: about 25
-seconds with 900 marked at random, and 80 with a chain of 500 that each have an unmarked run beside
-them.
+to about 10 seconds, unless runs are being missed. A mark that doesn't count takes no more time than
+leaving it off.
+
+## Limits
+- **A run can be missed needlessly.** It's meant for up to about 1,000 runs, and at that size a
+  mountain with no slack can have a third of its runs missed though a complete plan exists (see
+  NOTES.md). It's rare on a small tight day, but has happened with 29 runs. From about 700 runs, it
+  can also happen on an easy day, to a run that can only be reached from where someone starts. If
+  the reason is "no way was found", `--effort 10` searches ten times as long, which may help.
+- **A closed run holds nothing back.** The run below it can be cleared before the run above it, and
+  a mark below it counts. That matters most if it was closed late in the day.
+- **A two-way traverse is a loop.** Both of its runs are missed, with every run below them, unless
+  both are marked and those marks count.
+- **4 pm written as 04:00 is taken as the morning.** A start gets a warning only if some lift stops
+  over twelve hours later, and a mark's time never does.
 
 ## What's proved, and what's tested
 The search isn't proved. **Its routes are checked every time** before anything is printed, and the
@@ -123,33 +132,40 @@ program stops if they fail. That check (src/plan.stet and src/reach.stet) is **p
 exactly the routes that keep these rules:
 - Nobody is on a lift after it has stopped.
 - Nobody starts to clear a run until every open run that leads down to it, however far above, is
-  marked or has been cleared to its bottom. Skiing a run for travel doesn't count. A closed run or a
-  lift in between breaks that chain, but a marked run doesn't.
+  finished: either it has been cleared to its bottom, or it's marked and any time on its mark has
+  come. Skiing a run for travel doesn't count. A closed run or a lift in between breaks that chain,
+  but a marked run doesn't.
 - No run is cleared twice, and no marked run is cleared again.
 - Each route begins where its patroller starts, and no earlier. Each leg follows on from the last,
   along an open run or lift, and takes its full time.
-- If there's a base, everyone who had a way home at their start ends at their home.
+- If there's a base, everyone who had a way home at their start ends at their home, and everyone
+  who had a way to any base ends at a base.
 
 Also **proved**, unless the options or a file are refused:
+- A mark counts exactly when no unmarked open run leads down to its run, directly or through marked
+  runs. Each run whose mark doesn't count gets one warning. "Marked" in the rest of this section
+  means by a mark that counts.
 - The plan begins with `COMPLETE`, and the exit code is 0, exactly when every open run is marked or
   cleared and, if there's a base, everyone ends at home. Otherwise it begins with `INCOMPLETE`, and
   the code is 1. If printing fails, the code is 3.
 - An incomplete plan names every run that's missed, and everyone who doesn't get home.
 - A route has one `CLEAR` row for each run that it clears, and no others. The row names that run.
-  If someone else clears a run that feeds it, directly or through marked runs, the row names that
-  run and person too.
+  If someone else clears a run that feeds it, the row names that run and person too. If a mark with
+  a time feeds it, directly or through marked runs, the row gives that run and time.
 - An open lift gets a warning exactly when it stops over twelve hours after someone starts.
 
 **Only tested:**
-- Reading the files. The proofs take the times, junctions, closures and marks as they were read.
+- Reading the files. The proofs take the times, junctions, closures and marks as they were read,
+  so picking the latest of a run's times is only tested.
 - Printing the routes and warnings. The proofs are about the routes, rows and warnings that the
   program makes. That they're all printed, in order and with the right times, places and lifts, is
   only tested.
 - The rest of the plan's words: the counts and times in its first two lines, where the stranded end
   up, and why a run is missed. Also that nothing extra is named as missed, as stranded or in an
-  `after` note.
+  `after` note, and which unmarked run a warning names.
 - That the search's routes pass the check, and that travel, including the way home, takes the
   quickest way.
+- That no missed run is skied when it could be cleared.
 - How good the plans are. A missed run isn't proved to be impossible to clear. On 300 small
   mountains, with and without bases, and 300 with marked runs, the search matches one that tries
   everything. On five resorts of 60 to 150 runs, the minutes until the finish have to stay within 2%
@@ -159,7 +175,8 @@ Also **proved**, unless the options or a file are refused:
 Scripts run the built program, and test/checker.py rechecks every line that it prints.
 test/resorts.py has resorts of up to 1,000 runs, and test/odd_days.py has 1,000 days with closures,
 different starting times, loops and missed runs, 500 of them with bases and 300 with marked runs.
-test/replan.py plans resorts again halfway through. test/outlying.py has runs that take a long ride
-to reach. test/bowls.py has back bowls whose lifts stop early, and times a day with and without its
-base. test/stranded.py times a day on which the lifts stop too soon, and slow/stranded.py, which is
-run by hand, times more of both kinds.
+test/replan.py plans resorts again halfway through, and test/many_marks.py times days whose marks
+don't count. test/outlying.py has runs that take a long ride to reach, and test/huts.py has some
+that can only be reached at the start. test/bowls.py has back bowls whose lifts stop early, and
+times a day with and without its base. test/stranded.py times a day on which the lifts stop too
+soon. slow/stranded.py and slow/huts.py, which are run by hand, have more days of these kinds.
