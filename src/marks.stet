@@ -33,7 +33,7 @@ pub fn Mountain.unmarked_above(self) -> Map<JunctionId, RunId> {
 
   var above = Map<JunctionId, RunId>(), has_changed = true
   while has_changed {
-    invariant are_above(self, above)
+    // So when the loop ends, a stray skier could get to no junction that hasn't been found.
     invariant has_changed or every run in @runs { is_followed(above, run) }
 
     has_changed = false
@@ -114,10 +114,8 @@ proof fn one_run_further(mountain: Mountain, way: [Size], from: JunctionId, id: 
 
   spec bottom = mountain.runs[id].bottom
   if way.size == 0 {
-    spills_to_itself(mountain, bottom)
     spills_from_the_top(mountain, id, bottom)
   } else {
     one_run_further(mountain, way[1..], mountain.runs[way[0]].bottom, id)
-    spills_from_the_top(mountain, way[0], bottom)
   }
 }

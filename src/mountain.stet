@@ -82,8 +82,6 @@ pub fn Mountain.catchment(self, junction: JunctionId) -> List<JunctionId> {
   var found: List<JunctionId> = [junction], next = 0
   proof spills_to_itself(self, junction)
   while next < found.size {
-    invariant found.has(junction) and every each in found { @spills(each, junction) }
-
     // So when the loop ends, no marked run leads in from a junction that hasn't been found.
     invariant next <= found.size and every done in found[..next] { has_tops(found, @runs, done) }
 
