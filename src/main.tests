@@ -99,10 +99,10 @@ test "a plan that can't be printed exits with 3" with scenarios {
   })
 }
 
-fn expect_result(mountain: Str, today: Str, expected: CommandResult) {
+fn expect_result(mountain: Str, today: Str, expected: CommandResult, options: Str = "") {
   files: List<(Str, [u8])> = [("mountain.txt", mountain), ("today.txt", today)]
   scenarios.run(main, autostart: false, files: files, () => {
-    expect run_command("mountain.txt today.txt") == expected
+    expect run_command("{options} mountain.txt today.txt") == expected
   })
 }
 
@@ -633,4 +633,205 @@ test "someone who can't get home goes to another base, if they can reach one" wi
 
     """
   expect_result(no_shuttle, today, CommandResult { exit_code: 1, stdout })
+}
+
+test "a two-way traverse is missed with the run below it, but can be skied to get home"
+    with scenarios {
+  mountain = """
+    junction Summit
+    junction East
+    junction West
+    junction Village
+    run Ridge: Summit -> East, 4 min
+    run Traverse Out: East -> West, 3 min
+    run Traverse Back: West -> East, 3 min
+    run Gully: West -> Village, 6 min
+    base Village
+    """
+  today = "patroller Ana: Summit, starts 16:00"
+  stdout = """
+    INCOMPLETE: 3 of 4 open runs will NOT be cleared.
+    Everyone is home by 16:13.
+
+    Runs missed
+      Traverse Out: it's in a loop of runs that feed each other, so none can go first
+      Traverse Back: it's in a loop of runs that feed each other, so none can go first
+      Gully: it's fed by Traverse Out, which is missed
+
+    Ana: clears 1 run, 13 min on the move, ends at Village
+      16:00-16:04  CLEAR  Ridge         Summit -> East
+      16:04-16:07  ski    Traverse Out  East -> West     travel only
+      16:07-16:13  ski    Gully         West -> Village  travel only
+
+    """
+  expect_result(mountain, today, CommandResult { exit_code: 1, stdout })
+}
+
+test "a longer search still gives up one run to clear two" with scenarios {
+  mountain = """
+    junction Summit
+    junction Pit
+    junction Midway
+    junction Village
+    run Chute: Summit -> Pit, 3 min
+    run Headwall: Summit -> Midway, 4 min
+    run Main Street: Midway -> Village, 5 min
+    """
+  today = "patroller Ana: Summit, starts 16:00"
+  stdout = """
+    INCOMPLETE: 1 of 3 open runs will NOT be cleared.
+
+    Runs missed
+      Chute: no way was found to get anyone to Summit without missing another run
+
+    Ana: clears 2 runs, 9 min on the move, ends at Village
+      16:00-16:04  CLEAR  Headwall     Summit -> Midway
+      16:04-16:09  CLEAR  Main Street  Midway -> Village
+
+    """
+  expect_result(mountain, today, CommandResult { exit_code: 1, stdout }, options: "--effort 2")
+}
+
+test "a sweep goes on past midnight, by the lifts that are still running" with scenarios {
+  mountain = """
+    junction Summit
+    junction Midway
+    junction Village
+    run Left: Summit -> Village, 6 min
+    run Right: Summit -> Village, 9 min
+    lift Express: Village -> Summit, 4 min, stops 23:58
+    lift Old Chair: Village -> Midway, 5 min, stops 24:01
+    lift Tow: Midway -> Summit, 3 min, stops 24:04
+    """
+  today = "patroller Ana: Summit, starts 23:50"
+  stdout = """
+    COMPLETE: 2 open runs, all cleared by 24:13.
+
+    Ana: clears 2 runs, 23 min on the move, ends at Village
+      23:50-23:56  CLEAR  Left       Summit -> Village
+      23:56-24:01  ride   Old Chair  Village -> Midway  stops 24:01
+      24:01-24:04  ride   Tow        Midway -> Summit   stops 24:04
+      24:04-24:13  CLEAR  Right      Summit -> Village
+
+    """
+  expect_result(mountain, today, CommandResult { stdout })
+}
+
+test "a morning start is planned as it's written, with a warning" with scenarios {
+  mountain = """
+    junction Summit
+    junction Village
+    run Face: Summit -> Village, 5 min
+    lift Chair: Village -> Summit, 8 min, stops 16:30
+    """
+  today = "patroller Ana: Village, starts 04:00"
+  stdout = """
+    COMPLETE: 1 open run, all cleared by 04:13.
+
+    Ana: clears 1 run, 13 min on the move, ends at Village
+      04:00-04:08  ride   Chair  Village -> Summit  stops 16:30
+      04:08-04:13  CLEAR  Face   Summit -> Village
+
+    """
+  stderr = "sweep: warning: Chair stops at 16:30, over 12 hours after Ana starts at 04:00. "
+    + "Write 4 pm as 16:00, and ten past midnight as 24:10.\n"
+  expect_result(mountain, today, CommandResult { stdout, stderr })
+}
+
+test "a time on a closed run's mark is ignored" with scenarios {
+  mountain = """
+    junction Summit
+    junction Village
+    base Village
+    run Face: Summit -> Village, 5 min
+    lift Download: Summit -> Village, 8 min, stops 16:08
+    """
+  today = """
+    closed run Face
+    cleared run Face: by 17:00
+    patroller Ana: Summit, starts 16:00
+    """
+  stdout = """
+    COMPLETE: no run is open.
+    Everyone is home by 16:08.
+
+    Ana: clears 0 runs, 8 min on the move, ends at Village
+      16:00-16:08  ride  Download  Summit -> Village  stops 16:08
+
+    """
+  expect_result(mountain, today, CommandResult { stdout })
+}
+
+test "a mark's time holds back a run by way of a mark with none" with scenarios {
+  mountain = """
+    junction Summit
+    junction Saddle
+    junction Knob
+    junction Midway
+    junction Village
+    run Upper: Summit -> Saddle, 8 min
+    run Middle: Saddle -> Midway, 5 min
+    run Glade: Knob -> Midway, 4 min
+    run Lower: Midway -> Village, 5 min
+    """
+  today = """
+    cleared run Upper: by 16:26
+    cleared run Middle
+    patroller Ana: Knob, starts 16:20
+    patroller Ben: Midway, starts 16:20
+    """
+  stdout = """
+    COMPLETE: 4 open runs, all cleared by 16:31.
+
+    Ana: clears 1 run, 4 min on the move, ends at Midway
+      16:20-16:24  CLEAR  Glade  Knob -> Midway
+
+    Ben: clears 1 run, 5 min on the move, ends at Village
+      16:20-16:26  wait          at Midway
+      16:26-16:31  CLEAR  Lower  Midway -> Village  after Glade (Ana), Upper (by 16:26)
+
+    """
+  expect_result(mountain, today, CommandResult { stdout })
+}
+
+test "a closed run holds nothing back" with scenarios {
+  mountain = """
+    junction Summit
+    junction Knob
+    junction Midway
+    junction Village
+    run Upper: Summit -> Knob, 8 min
+    run Middle: Knob -> Midway, 5 min
+    run Lower: Midway -> Village, 5 min
+    """
+  today = """
+    closed run Middle
+    patroller Ana: Summit, starts 16:00
+    patroller Ben: Midway, starts 16:00
+    """
+  stdout = """
+    COMPLETE: 2 open runs, all cleared by 16:08.
+
+    Ana: clears 1 run, 8 min on the move, ends at Knob
+      16:00-16:08  CLEAR  Upper  Summit -> Knob
+
+    Ben: clears 1 run, 5 min on the move, ends at Village
+      16:00-16:05  CLEAR  Lower  Midway -> Village
+
+    """
+  expect_result(mountain, today, CommandResult { stdout })
+}
+
+test "a junction can't be declared again in another file" with scenarios {
+  mountain = """
+    junction Summit
+    junction Mid Station
+    run Upper: Summit -> Mid Station, 8 min
+    """
+  today = """
+    patroller Ana: Summit, starts 16:00
+    junction MID  station
+    """
+  mistake = `there's already a junction named "MID station", at mountain.txt:2`
+  expect_result(mountain, today, refusal("sweep: today.txt:2: {mistake}\n"))
 }
