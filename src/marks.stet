@@ -148,6 +148,16 @@ spec fn has_tops(found: [JunctionId], runs: [Run], bottom: JunctionId) -> Bool {
   }
 }
 
+// The latest time on any mark whose run leads down to the junction, directly or through marked
+// runs.
+pub fn Mountain.latest_mark_above(self, junction: JunctionId) -> Time? {
+  catchment = @catchment(junction)
+  @runs
+    .filter(run => run.is_marked() and catchment.has(run.bottom))
+    .filter_map(run => run.mark?.by)
+    .max()
+}
+
 // The rest of this file is lemmas, for the proofs above and for those about a plan.
 
 proof fn no_way_is_overlooked(

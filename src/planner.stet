@@ -2,7 +2,7 @@
 import ./clock { Time }
 import ./mountain { JunctionId, Mountain, PatrollerId }
 import ./plan { Leg, Plan, Route }
-import ./schedule { Job, Marks }
+import ./schedule { Job, Sweep }
 import ./search
 import ./travel { Travel }
 
@@ -10,28 +10,26 @@ pub fn plan_sweep(mountain: Mountain, travel: Travel, effort: search.Effort = 1)
   proved require mountain.all_marks_count()
   claim result.mountain == mountain
 
-  routes = routes_for(mountain, travel, search.best_jobs(mountain, travel, effort))
+  sweep = Sweep(mountain, travel)
+  routes = routes_for(sweep, search.best_jobs(sweep, effort))
   Plan.checked(mountain, routes) else panic("the routes that were found break a rule")
 }
 
 // On a large day the search can miss a run that someone skis anyway. Clearing it instead delays
 // nobody, so no job is lost. But the runs below may then get cleared too, which changes the routes.
-fn routes_for(mountain: Mountain, travel: Travel, take jobs: List<Job>) -> List<Route> {
-  marks = Marks(mountain)
+fn routes_for(sweep: Sweep, take jobs: List<Job>) -> List<Route> {
   loop {
-    routes = List.filled_by(mountain.patrollers.size, who => {
-      route_of(mountain, travel, jobs, PatrollerId(who))
-    })
-
-    if not clear_in_passing(mountain, marks, routes, edit jobs) { return routes }
+    routes =
+      List.filled_by(sweep.mountain.patrollers.size, who => route_of(sweep, jobs, PatrollerId(who)))
+    if not clear_in_passing(sweep, routes, edit jobs) { return routes }
     search.put_in_time_order(edit jobs)
-    _ = schedule.assign(mountain, marks, travel, edit jobs)
+    _ = schedule.assign(sweep, edit jobs)
   }
 }
 
 // Gives each missed job to the first person who skis its run once the runs above are finished.
 // Returns whether there was any.
-fn clear_in_passing(mountain: Mountain, marks: Marks, routes: [Route], edit jobs: [Job]) -> Bool {
+fn clear_in_passing(sweep: Sweep, routes: [Route], edit jobs: [Job]) -> Bool {
   var passes = List<Job>(), has_changed = false
   for who, route in routes {
     for leg in route {
@@ -42,7 +40,7 @@ fn clear_in_passing(mountain: Mountain, marks: Marks, routes: [Route], edit jobs
 
   for pass in passes.sorted_by(pass => pass.start) {
     at = jobs.find_where(job => job.run == pass.run and job.patroller is none) else continue
-    if is_safe(mountain, marks, jobs, mountain.runs[pass.run].top, pass.start) {
+    if is_safe(sweep, jobs, sweep.mountain.runs[pass.run].top, pass.start) {
       jobs[at] = pass
       has_changed = true
     }
@@ -52,16 +50,17 @@ fn clear_in_passing(mountain: Mountain, marks: Marks, routes: [Route], edit jobs
 }
 
 // Whether every run into a job's top is finished by that time. Those that aren't marked are jobs.
-fn is_safe(mountain: Mountain, marks: Marks, jobs: [Job], top: JunctionId, time: Time) -> Bool {
-  marks.safe_at[Int(top)] is some(safe_at) and safe_at <= time and jobs.all(job => {
-    run = mountain.runs[job.run]
+fn is_safe(sweep: Sweep, jobs: [Job], top: JunctionId, time: Time) -> Bool {
+  sweep.marks_end[Int(top)] <= time and jobs.all(job => {
+    run = sweep.mountain.runs[job.run]
     run.bottom != top or (job.patroller is not none and job.start + run.minutes <= time)
   })
 }
 
 // Patrollers set off as soon as they're free, while the most lifts are running, and do any waiting
 // at the top of their next run. After their last, they go home.
-fn route_of(mountain: Mountain, travel: Travel, jobs: [Job], id: PatrollerId) -> Route {
+fn route_of(sweep: Sweep, jobs: [Job], id: PatrollerId) -> Route {
+  Sweep { mountain, travel, .. } = sweep
   patroller = mountain.patrollers[id]
   var route = List<Leg>(), junction = patroller.junction, free_at = patroller.starts
   for job in jobs {

@@ -108,13 +108,14 @@ test "no missed run is skied when it could be cleared, and clearing one delays n
     if seed % 2 == 0 { mountain = with_random_bases(mountain, seed) }
     if seed % 3 == 0 { mountain = with_random_marks(mountain, seed) }
     travel = Travel(mountain)
-    var jobs = schedule.first_jobs(mountain, travel), rng = random.new(seed)
+    sweep = Sweep(mountain, travel)
+    var jobs = schedule.first_jobs(sweep), rng = random.new(seed)
     for edit job in jobs {
       job.patroller = PatrollerId(rng.below(mountain.patrollers.size))
     }
 
-    (score, _) = schedule.assign(mountain, Marks(mountain), travel, edit jobs)
-    plan = Plan.checked(mountain, routes_for(mountain, travel, jobs)) else panic("seed {seed}")
+    (score, _) = schedule.assign(sweep, edit jobs)
+    plan = Plan.checked(mountain, routes_for(sweep, jobs)) else panic("seed {seed}")
     saved += score.missed - plan.missed.size
 
     for job in jobs {

@@ -20,21 +20,22 @@ pub data Score {
 
 pub Score is Ordered
 
-// What the marked runs mean for a schedule. It's worked out once, for the whole search.
-pub data Marks {
-  count: Size,
-  safe_at: List<Time?>,  // For each job's top, the latest time of a mark that leads to it, or 0.
+// All that the search needs and can't change. It's worked out once for each plan.
+pub type Sweep {
+  pub readonly mountain: read Mountain,
+  pub readonly travel: read Travel,
+  unmarked_count: Size,
+  pub readonly marks_end: List<Time>,  // For each job's top, when the marks above it are finished.
 }
 
-pub fn Marks.new(mountain: Mountain) -> Marks {
-  var safe_at = List<Time?>.filled(mountain.junctions.size, 0)
-  for top in Set.of(mountain.runs.filter(run => not run.is_marked()).map(run => run.top)) {
-    catchment = mountain.catchment(top)
-    feeders = mountain.runs.filter(run => run.is_marked() and catchment.has(run.bottom))
-    safe_at[Int(top)] = feeders.filter_map(run => run.mark?.by).max() else 0
+pub fn Sweep.new(mountain: Mountain, travel: Travel) -> Sweep {
+  unmarked = mountain.runs.filter(run => not run.is_marked())
+  var marks_end = List<Time>.filled(mountain.junctions.size, 0)
+  for top in Set.of(unmarked.map(run => run.top)) {
+    marks_end[Int(top)] = mountain.latest_mark_above(top) else 0
   }
 
-  Marks { count: mountain.runs.count(run => run.is_marked()), safe_at }
+  Sweep { mountain, travel, unmarked_count: unmarked.size, marks_end }
 }
 
 // Where a patroller is, after the jobs so far.
@@ -49,7 +50,8 @@ type Answer = taken(Offer) | out_of_reach | no_way_home
 // Returns the jobs with nobody assigned, and those with the longest descent below them first. Runs
 // that are in a loop or that nobody can clear, and those below them, are left out, since no plan
 // clears them. So are marked runs.
-pub fn first_jobs(mountain: Mountain, travel: Travel) -> List<Job> {
+pub fn first_jobs(sweep: Sweep) -> List<Job> {
+  Sweep { mountain, travel, .. } = sweep
   slopes = mountain.slopes()
   in_loop = mountain.loop_runs().map(id => mountain.runs[id])
   hopeless = mountain.runs.filter(run => not travel.anyone_can_clear(mountain.patrollers, run))
@@ -80,13 +82,14 @@ pub fn first_jobs(mountain: Mountain, travel: Travel) -> List<Job> {
 // be stranded by it, goes to whoever can start it first. It's left with none if nobody can, or if a
 // run above it was missed. Returns the score, and how many jobs would strand all who can reach
 // them.
-pub fn assign(mountain: Mountain, marks: Marks, travel: Travel, edit jobs: [Job]) -> (Score, Int) {
+pub fn assign(sweep: Sweep, edit jobs: [Job]) -> (Score, Int) {
+  Sweep { mountain, travel, .. } = sweep
   var team = mountain.patrollers.map(p => Progress { junction: p.junction, free_at: p.starts })
 
   // When all the runs into each junction are clear. It's none if one of them was missed, or nobody
   // can get there any more.
-  var safe_at = copy marks.safe_at
-  var missed = mountain.runs.size - marks.count, finish: Time = 0, refusals = 0
+  var safe_at: List<Time?> = sweep.marks_end.map(time => some(time))
+  var missed: Int = sweep.unmarked_count, finish: Time = 0, refusals = 0
 
   for edit job in jobs {
     run = mountain.runs[job.run]

@@ -2,8 +2,7 @@
 // the same mountain always gets the same plan.
 import random { Rng }
 import ./mountain { Mountain, PatrollerId }
-import ./schedule { Job, Marks, Score }
-import ./travel { Travel }
+import ./schedule { Job, Score, Sweep }
 
 // One search in a round. `heat` is its first temperature, in units of an average run's time.
 type Search { heat: F64, aim: Aim = :whole_score }
@@ -64,60 +63,44 @@ type Candidate { jobs: List<Job>, score: Score, refusals: Int }
 type Budget { steps: Int, jobs_per_step: Int }
 
 // Returns the best list of jobs that it finds, with their patrollers and times set.
-pub fn best_jobs(mountain: Mountain, travel: Travel, effort: Effort) -> List<Job> {
-  marks = Marks(mountain)
-  var best = candidate(mountain, marks, travel, schedule.first_jobs(mountain, travel))
+pub fn best_jobs(sweep: Sweep, effort: Effort) -> List<Job> {
+  var best = candidate(sweep, schedule.first_jobs(sweep))
   if best.jobs.is_empty() { return best.jobs }
 
   count = best.jobs.size
   steps = min(steps_per_pair_of_jobs * count * count, max_jobs_timed / count)
   budget = Budget { steps: effort * steps, jobs_per_step: max_jobs_timed / steps }
   var seeds = random.new(0), escape = copy budget
-  improve(mountain, marks, travel, edit best, polishing_round, budget, edit seeds)
+  improve(sweep, edit best, polishing_round, budget, edit seeds)
   for _ in 0..max_escaping_rounds {
     if best.jobs.all(job => job.patroller is not none) { break }
     if best.refusals > 0 { escape.jobs_per_step = budget.jobs_per_step / escape_divisor }
-    improve(mountain, marks, travel, edit best, escaping_round, escape, edit seeds)
+    improve(sweep, edit best, escaping_round, escape, edit seeds)
   }
 
-  improve(mountain, marks, travel, edit best, polishing_round, budget, edit seeds)
+  improve(sweep, edit best, polishing_round, budget, edit seeds)
   best.jobs
 }
 
 // Runs one round, on several cores. Each search has its own seed, so their timing doesn't matter.
-fn improve(
-  mountain: Mountain,
-  marks: Marks,
-  travel: Travel,
-  edit best: Candidate,
-  round: [Search],
-  budget: Budget,
-  edit seeds: Rng,
-) {
+fn improve(sweep: Sweep, edit best: Candidate, round: [Search], budget: Budget, edit seeds: Rng) {
   seed = seeds.next()
   var results = List.filled(round.size, best)
   results.parallel_each((index, edit result) => {
     var rng = random.stream(seed, index)
-    anneal(mountain, marks, travel, edit result, round[index], budget, edit rng)
+    anneal(sweep, edit result, round[index], budget, edit rng)
   })
 
   best = copy results.min_by(result => result.score) else panic("there's at least one search")
 }
 
-fn candidate(mountain: Mountain, marks: Marks, travel: Travel, take jobs: List<Job>) -> Candidate {
-  (score, refusals) = schedule.assign(mountain, marks, travel, edit jobs)
+fn candidate(sweep: Sweep, take jobs: List<Job>) -> Candidate {
+  (score, refusals) = schedule.assign(sweep, edit jobs)
   Candidate { jobs, score, refusals }
 }
 
-fn anneal(
-  mountain: Mountain,
-  marks: Marks,
-  travel: Travel,
-  edit best: Candidate,
-  search: Search,
-  budget: Budget,
-  edit rng: Rng,
-) {
+fn anneal(sweep: Sweep, edit best: Candidate, search: Search, budget: Budget, edit rng: Rng) {
+  mountain = sweep.mountain
   unmarked = mountain.runs.filter(run => not run.is_marked())
   run_minutes = F64(unmarked.sum(run => run.minutes)) / F64(unmarked.size)
   var current = copy best, jobs_timed = 0
@@ -127,7 +110,7 @@ fn anneal(
     temperature = run_minutes * search.heat * F64(cooling).pow(F64(spent) / F64(budget.steps))
     var jobs = copy current.jobs
     change(mountain, edit jobs, edit rng)
-    trial = candidate(mountain, marks, travel, jobs)
+    trial = candidate(sweep, jobs)
     jobs_timed += trial.jobs.size + trial.refusals * mountain.patrollers.size / offers_per_job
     if trial.score < best.score { best = trial }
     rise = match search.aim {

@@ -5,6 +5,7 @@ import ./helpers {
 import ./mountain { JunctionId, RunId }
 import ./plan { Plan }
 import ./planner
+import ./travel { Travel }
 
 fn plan_for(mountain: Mountain) -> Plan { planner.plan_sweep(mountain, Travel(mountain)) }
 
