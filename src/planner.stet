@@ -1,6 +1,5 @@
 // Plans the sweep.
-import ./clock { Time }
-import ./mountain { JunctionId, Mountain, PatrollerId }
+import ./mountain { Mountain, PatrollerId }
 import ./plan { Leg, Plan, Route }
 import ./schedule { Job, Sweep }
 import ./search
@@ -38,23 +37,17 @@ fn clear_in_passing(sweep: Sweep, routes: [Route], edit jobs: [Job]) -> Bool {
     }
   }
 
+  var safe_at = schedule.safe_times(sweep, jobs)
   for pass in passes.sorted_by(pass => pass.start) {
     at = jobs.find_where(job => job.run == pass.run and job.patroller is none) else continue
-    if is_safe(sweep, jobs, sweep.mountain.runs[pass.run].top, pass.start) {
+    if safe_at[Int(sweep.mountain.runs[pass.run].top)] is some(time) and time <= pass.start {
       jobs[at] = pass
+      safe_at = schedule.safe_times(sweep, jobs)
       has_changed = true
     }
   }
 
   has_changed
-}
-
-// Whether every run into a job's top is finished by that time. Those that aren't marked are jobs.
-fn is_safe(sweep: Sweep, jobs: [Job], top: JunctionId, time: Time) -> Bool {
-  sweep.marks_end[Int(top)] <= time and jobs.all(job => {
-    run = sweep.mountain.runs[job.run]
-    run.bottom != top or (job.patroller is not none and job.start + run.minutes <= time)
-  })
 }
 
 // Patrollers set off as soon as they're free, while the most lifts are running, and do any waiting

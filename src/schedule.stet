@@ -25,7 +25,7 @@ pub type Sweep {
   pub readonly mountain: read Mountain,
   pub readonly travel: read Travel,
   unmarked_count: Size,
-  pub readonly marks_end: List<Time>,  // For each job's top, when the marks above it are finished.
+  marks_end: List<Time>,  // For each job's top, when the marked runs above it are finished.
 }
 
 pub fn Sweep.new(mountain: Mountain, travel: Travel) -> Sweep {
@@ -36,6 +36,22 @@ pub fn Sweep.new(mountain: Mountain, travel: Travel) -> Sweep {
   }
 
   Sweep { mountain, travel, unmarked_count: unmarked.size, marks_end }
+}
+
+// For each job's top, when all the runs into it are finished. It's none if one of them is missed.
+pub fn safe_times(sweep: Sweep, jobs: [Job]) -> List<Time?> {
+  var safe_at = sweep.marks_end.map(time => some(time))
+  for job in jobs { wait_for(edit safe_at, job, sweep.mountain.runs[job.run]) }
+  safe_at
+}
+
+// Holds back the runs below the job's until it ends, or for good if it has no patroller.
+inline fn wait_for(edit safe_at: [Time?], job: Job, run: Run) {
+  if job.patroller is none {
+    safe_at[Int(run.bottom)] = none
+  } else if edit safe_at[Int(run.bottom)] is some(time) {
+    time = max(time, job.start + run.minutes)
+  }
 }
 
 // Where a patroller is, after the jobs so far.
@@ -86,9 +102,8 @@ pub fn assign(sweep: Sweep, edit jobs: [Job]) -> (Score, Int) {
   Sweep { mountain, travel, .. } = sweep
   var team = mountain.patrollers.map(p => Progress { junction: p.junction, free_at: p.starts })
 
-  // When all the runs into each junction are clear. It's none if one of them was missed, or nobody
-  // can get there any more.
-  var safe_at: List<Time?> = sweep.marks_end.map(time => some(time))
+  // The safe times after the jobs so far, which are also none where nobody can get to any more.
+  var safe_at = safe_times(sweep, [])
   var missed: Int = sweep.unmarked_count, finish: Time = 0, refusals = 0
 
   for edit job in jobs {
@@ -96,7 +111,7 @@ pub fn assign(sweep: Sweep, edit jobs: [Job]) -> (Score, Int) {
     answer = ask_team(travel, team, job.patroller, run, safe_at[Int(run.top)])
     :taken(offer) = answer else {
       job.patroller = none
-      safe_at[Int(run.bottom)] = none
+      wait_for(edit safe_at, job, run)
 
       // Nothing comes back into reach, so the team needn't be asked about this top again.
       if answer is :out_of_reach { safe_at[Int(run.top)] = none } else { refusals += 1 }
@@ -113,7 +128,7 @@ pub fn assign(sweep: Sweep, edit jobs: [Job]) -> (Score, Int) {
       moving: progress.moving + offer.trip + run.minutes,
     }
 
-    if edit safe_at[Int(run.bottom)] is some(time) { time = max(time, end) }
+    wait_for(edit safe_at, job, run)
     missed -= 1
     finish = max(finish, end)
   }
