@@ -196,6 +196,13 @@ pub proof fn spills_from_the_top(mountain: Mountain, run: Size, to: JunctionId) 
   }
 }
 
+pub proof fn unmarked_runs_feed_directly(mountain: Mountain, junction: JunctionId) {
+  require mountain.all_marks_count()
+  claim every run in mountain.runs {
+    if mountain.exposes(run, junction) { run.bottom == junction }
+  }
+}
+
 proof fn by_way_of(mountain: Mountain, way: Descent, from: JunctionId, to: JunctionId) {
   require is_marked_way(mountain, way.runs, from, to)
   claim mountain.spills(from, to)

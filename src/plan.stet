@@ -5,7 +5,7 @@ part reach
 import ./clock { Time }
 import ./mountain {
   JunctionId, Lift, LiftId, Mountain, Patroller, PatrollerId, Run, RunId, spills_from_the_top,
-  spills_to_itself,
+  spills_to_itself, unmarked_runs_feed_directly,
 }
 
 // To `ski` a run is only to travel down it.
@@ -244,6 +244,17 @@ proof fn one_run_up(plan: Plan, id: Size, time: Int) {
   } else {
     spills_to_itself(plan.mountain, run.top)
   }
+}
+
+// No run that a plan clears leads on through a marked run, since that run's mark wouldn't count.
+pub proof fn cleared_runs_feed_directly(plan: Plan, junction: JunctionId) {
+  claim every route in plan.routes {
+    every leg in route {
+      if leg.action is :clear(_) and plan.mountain.spills(leg.to, junction) { leg.to == junction }
+    }
+  }
+
+  unmarked_runs_feed_directly(plan.mountain, junction)
 }
 
 // Returns none if the routes break a rule.

@@ -2,7 +2,7 @@
 import unicode
 import ./clock { Time }
 import ./mountain { JunctionId, PatrollerId, Run }
-import ./plan { Leg, Plan, end_of }
+import ./plan { Leg, Plan, cleared_runs_feed_directly, end_of }
 import ./travel { Travel }
 
 pub spec fn gives_verdict(text: [u8], plan: Plan) -> Bool {
@@ -173,7 +173,7 @@ spec fn shows_leg(row: [Text], plan: Plan, who: Int, leg: Leg) -> Bool {
 }
 
 // The text has each run into the junction that someone other than `who` clears, and their name.
-// That includes those that lead there by way of marked runs.
+// That would include any that led there by way of marked runs, though a Plan has none.
 spec fn names_feeders(text: [u8], plan: Plan, who: Int, junction: JunctionId) -> Bool {
   every other, route in plan.routes {
     every leg in route {
@@ -213,23 +213,24 @@ fn leg_row(plan: Plan, who: Size, leg: Leg) -> List<Text> {
   }
 }
 
-// Names the runs into the junction's catchment that other patrollers clear, and then those whose
-// marks have times, or is empty if there are none. Real times slip, and it's those runs that have
-// to be waited for, whatever the clock says.
+// Names the runs into the junction that other patrollers clear, and then the marked runs above it
+// that have times, or is empty if there are none. Real times slip, and it's those runs that have to
+// be waited for, whatever the clock says.
 fn after_note(plan: Plan, who: Size, junction: JunctionId) -> Text {
   claim names_feeders(result, plan, who, junction) and names_timed_marks(result, plan, junction)
 
-  catchment = plan.mountain.catchment(junction)
+  proof cleared_runs_feed_directly(plan, junction)
   var note = ""
   for other, route in plan.routes {
     for leg in route {
-      if other != who and leg.action is :clear(id) and catchment.has(leg.to) {
+      if other != who and leg.action is :clear(id) and leg.to == junction {
         note += if note.is_empty() { "after " } else { ", " }
         note += "{plan.mountain.runs[id].name} ({plan.mountain.patrollers[other].name})"
       }
     }
   }
 
+  catchment = plan.mountain.catchment(junction)
   for run in plan.mountain.runs {
     if run.mark?.by is some(time) and catchment.has(run.bottom) {
       note += if note.is_empty() { "after " } else { ", " }
