@@ -48,7 +48,9 @@ pub fn with_random_bases(take mountain: Mountain, seed: Int) -> Mountain {
   }
 
   for edit patroller in mountain.patrollers {
-    if rng.chance(0.4) { patroller.home = rng.choice(mountain.bases) }
+    if rng.chance(0.4) {
+      patroller.home = :base(rng.choice(mountain.bases) else panic("there's a base"))
+    }
   }
 
   mountain
@@ -98,7 +100,7 @@ pub fn earliest_home(
   from: JunctionId,
   leaving: Int,
 ) -> Int? {
-  if patroller.home is some(home)
+  if patroller.home is :base(home)
       and earliest_arrival(mountain, patroller.junction, home, patroller.starts) is not none {
     return earliest_arrival(mountain, from, home, leaving)
   }

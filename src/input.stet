@@ -1,7 +1,7 @@
 // Reads the patrol leader's files. README.md describes their layout.
 import unicode
 import ./clock { Minutes, Time }
-import ./mountain { JunctionId, Lift, Mark, Mountain, Patroller, Run }
+import ./mountain { Goal, JunctionId, Lift, Mark, Mountain, Patroller, Run }
 
 pub data Source { name: Text, text: Text }
 
@@ -171,7 +171,7 @@ fn Reader.read_line(edit self, line: Line) {
       if fields.size > 3 { fail wrong_layout(kind) }
       junction = @junction(place)
       starts = read_time("starts", time)
-      home: JunctionId? = if fields.get(2) is some(field) { @home(field) } else { none }
+      home: Goal = if fields.get(2) is some(field) { :base(@home(field)) } else { :any_base }
       @mountain.patrollers.push(Patroller { name, junction, starts, home })
     }
   }

@@ -123,7 +123,7 @@ test "bases and homes are read in any order, and a base can be repeated" {
     {every_kind}
     """)
   expect open.bases.map(id => open.junctions[id]) == ["East Base", "Base"]
-  expect open.patrollers.map(patroller => patroller.home) == [open.bases[0], none]
+  expect open.patrollers.map(patroller => patroller.home) == [:base(open.bases[0]), :any_base]
 }
 
 test "a base has to be a junction, and a home has to be a base" {

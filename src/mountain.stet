@@ -20,8 +20,10 @@ pub data Run {
 
 pub data Lift { name: Text, from: JunctionId, to: JunctionId, minutes: Minutes, stops: Time }
 
-// Someone whose `home` is none can end at any base.
-pub data Patroller { name: Text, junction: JunctionId, starts: Time, home: JunctionId? = none }
+// Where someone has to end up.
+pub type Goal = base(JunctionId) | any_base
+
+pub data Patroller { name: Text, junction: JunctionId, starts: Time, home: Goal = :any_base }
 
 // Closed runs and lifts are left out, so nothing can use one or wait for it.
 pub data Mountain {
@@ -32,8 +34,11 @@ pub data Mountain {
   patrollers: List<Patroller> = [],
 }
 
-pub fn Mountain.is_home(self, patroller: Patroller, junction: JunctionId) -> Bool {
-  if patroller.home is some(home) { junction == home } else { @bases.has(junction) }
+pub fn Mountain.is_at(self, junction: JunctionId, goal: Goal) -> Bool {
+  match goal {
+    :base(base) => junction == base
+    :any_base => @bases.has(junction)
+  }
 }
 
 // The runs that begin at each junction.

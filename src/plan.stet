@@ -4,7 +4,7 @@ part reach
 
 import ./clock { Time }
 import ./mountain {
-  JunctionId, Lift, LiftId, Mountain, Patroller, PatrollerId, Run, RunId, spills_from_the_top,
+  Goal, JunctionId, Lift, LiftId, Mountain, Patroller, PatrollerId, Run, RunId, spills_from_the_top,
   spills_to_itself, unmarked_runs_feed_directly,
 }
 
@@ -137,9 +137,9 @@ spec fn destination(patroller: Patroller, route: [Leg]) -> JunctionId {
   if route.size == 0 { patroller.junction } else { route[route.size - 1].to }
 }
 
-spec fn ends_at_home(mountain: Mountain, patroller: Patroller, route: [Leg]) -> Bool {
+spec fn ends_at(mountain: Mountain, patroller: Patroller, route: [Leg], goal: Goal) -> Bool {
   end = destination(patroller, route)
-  patroller.home == end or (patroller.home is none and any base in mountain.bases { base == end })
+  goal == :base(end) or (goal == :any_base and any base in mountain.bases { base == end })
 }
 
 spec fn is_possible(mountain: Mountain, patroller: Patroller, way: [Leg]) -> Bool {
@@ -150,23 +150,23 @@ spec fn is_possible(mountain: Mountain, patroller: Patroller, way: [Leg]) -> Boo
 spec data Journey { legs: [Leg] }
 
 // Any legs at all count here, so this doesn't depend on how the program finds its ways.
-spec fn has_way_home(mountain: Mountain, patroller: Patroller) -> Bool {
+spec fn has_way_to(mountain: Mountain, patroller: Patroller, goal: Goal) -> Bool {
   any way: Journey {
-    is_possible(mountain, patroller, way.legs) and ends_at_home(mountain, patroller, way.legs)
+    is_possible(mountain, patroller, way.legs) and ends_at(mountain, patroller, way.legs, goal)
   }
 }
 
 spec fn nobody_loses_their_way_home(mountain: Mountain, routes: [Route]) -> Bool {
   every who, patroller in mountain.patrollers {
-    if is_stranded(mountain, routes, who) { not has_way_home(mountain, patroller) }
+    if is_stranded(mountain, routes, who) { not has_way_to(mountain, patroller, patroller.home) }
   }
 }
 
 // Nobody is left out on the mountain who could have got to a base, whichever one is their home.
 spec fn nobody_loses_their_way_to_a_base(mountain: Mountain, routes: [Route]) -> Bool {
   every who, patroller in mountain.patrollers {
-    if routes.get(who) is some(route) and not mountain.bases.has(destination(patroller, route)) {
-      not has_way_home(mountain, Patroller { ..patroller, home: none })
+    if routes.get(who) is some(route) and not ends_at(mountain, patroller, route, :any_base) {
+      not has_way_to(mountain, patroller, :any_base)
     }
   }
 }
@@ -175,7 +175,7 @@ spec fn is_stranded(mountain: Mountain, routes: [Route], who: Int) -> Bool {
   mountain.bases.size > 0
     and mountain.patrollers.get(who) is some(patroller)
     and routes.get(who) is some(route)
-    and not ends_at_home(mountain, patroller, route)
+    and not ends_at(mountain, patroller, route, patroller.home)
 }
 
 spec fn lists_stranded(mountain: Mountain, routes: [Route], stranded: [PatrollerId]) -> Bool {
@@ -275,10 +275,9 @@ pub fn Plan.checked(mountain: Mountain, routes: [Route]) -> Plan? {
   }
 
   if not check_order(mountain, routes) or not check_repeats(mountain, routes) { return none }
-  stranded = find_stranded(mountain, routes)
-  if stranded.any(id => can_get_home(mountain, mountain.patrollers[id])) { return none }
-  if not check_bases(mountain, routes) { return none }
-  Plan { mountain, routes, missed: find_missed(mountain, routes), stranded }
+  if not check_endings(mountain, routes) { return none }
+  missed = find_missed(mountain, routes)
+  Plan { mountain, routes, missed, stranded: find_stranded(mountain, routes) }
 }
 
 pub fn Plan.is_complete(self) -> Bool {
@@ -367,17 +366,26 @@ fn check_repeats(mountain: Mountain, routes: [Route]) -> Bool {
   true
 }
 
-fn check_bases(mountain: Mountain, routes: [Route]) -> Bool {
+fn check_endings(mountain: Mountain, routes: [Route]) -> Bool {
   require routes.size == mountain.patrollers.size
-  claim result == nobody_loses_their_way_to_a_base(mountain, routes)
+  claim result
+    == (nobody_loses_their_way_home(mountain, routes)
+      and nobody_loses_their_way_to_a_base(mountain, routes))
 
   if mountain.bases.is_empty() { return true }
   for who, patroller in mountain.patrollers {
-    if mountain.bases.has(end_of(patroller, routes[who])) { continue }
-    if can_get_home(mountain, Patroller { ..patroller, home: none }) { return false }
+    if loses_way_to(mountain, patroller, routes[who], patroller.home) { return false }
+    if loses_way_to(mountain, patroller, routes[who], :any_base) { return false }
   }
 
   true
+}
+
+fn loses_way_to(mountain: Mountain, patroller: Patroller, route: [Leg], goal: Goal) -> Bool {
+  claim result
+    == (not ends_at(mountain, patroller, route, goal) and has_way_to(mountain, patroller, goal))
+
+  not mountain.is_at(end_of(patroller, route), goal) and can_reach(mountain, patroller, goal)
 }
 
 // Returns when the run has first been cleared to its bottom, if it ever is.
@@ -417,7 +425,7 @@ fn find_stranded(mountain: Mountain, routes: [Route]) -> List<PatrollerId> {
   if mountain.bases.is_empty() { return [] }
   var stranded = List<PatrollerId>()
   for id: PatrollerId, patroller in mountain.patrollers {
-    if not mountain.is_home(patroller, end_of(patroller, routes[Int(id)])) { stranded.push(id) }
+    if not mountain.is_at(end_of(patroller, routes[Int(id)]), patroller.home) { stranded.push(id) }
   }
 
   stranded

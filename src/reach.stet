@@ -1,9 +1,9 @@
-// Whether a patroller has any way home, for the check on a plan. It's slower than Travel, which the
-// search uses, but it's proved.
+// Whether a patroller has any way to a goal, for the check on a plan. It's slower than Travel,
+// which the search uses, but it's proved.
 part of plan
 
-fn can_get_home(mountain: Mountain, patroller: Patroller) -> Bool {
-  claim result == has_way_home(mountain, patroller)
+fn can_reach(mountain: Mountain, patroller: Patroller, goal: Goal) -> Bool {
+  claim result == has_way_to(mountain, patroller, goal)
 
   arrivals = earliest_arrivals(mountain, patroller)
   prove every way: Journey {
@@ -15,7 +15,7 @@ fn can_get_home(mountain: Mountain, patroller: Patroller) -> Bool {
   }
 
   for junction, arrival in arrivals {
-    if arrival is not none and mountain.is_home(patroller, JunctionId(junction)) { return true }
+    if arrival is not none and mountain.is_at(JunctionId(junction), goal) { return true }
   }
 
   false

@@ -1,7 +1,7 @@
 // The quickest way between two junctions. It depends on when you leave, since lifts stop, but
 // nothing ever opens, so it never pays to wait on the way.
 import ./clock { Time }
-import ./mountain { JunctionId, LiftId, Mountain, Patroller, PatrollerId, Run, RunId }
+import ./mountain { Goal, JunctionId, LiftId, Mountain, Patroller, PatrollerId, Run, RunId }
 import ./plan { Action, Leg }
 
 // The `leave_by` of a way that has no lifts.
@@ -28,10 +28,9 @@ type Approaches {
 
 pub type Travel {
   links: List<Link>,
-  to: List<Approaches>,  // To each junction, and last of all to any base.
-  // Where each patroller's home is in `to`. Someone who can't get to their own from the start is
-  // treated as at home at any base. It's none if they can't get to one, or if there's no base.
-  homes: List<Size?>,
+  to_junction: List<Approaches>,
+  to_any_base: Approaches,
+  goals: List<Goal?>,  // Where each patroller has to end up, if anywhere.
 }
 
 // Works out every way that can still be taken when the first patroller starts.
@@ -41,20 +40,29 @@ pub fn Travel.new(mountain: Mountain) -> Travel {
   var links_into = List.filled(mountain.junctions.size, List<Size>())
   for index, link in links { links_into[Int(link.to)].push(index) }
 
-  any_base = mountain.junctions.size
-  var to =
-    List.filled_by(any_base, goal => approaches(links, links_into, [JunctionId(goal)], since))
-  to.push(approaches(links, links_into, mountain.bases, since))
+  to_junction = List.filled_by(mountain.junctions.size, to => {
+    approaches(links, links_into, [JunctionId(to)], since)
+  })
 
-  var homes = List<Size?>()
-  for patroller in mountain.patrollers {
-    home = patroller.home.map(id => Size(Int(id))) else any_base
-    homes.push([home, any_base].first_where(goal => {
-      to[goal].quickest(patroller.junction, patroller.starts) is not none
-    }))
+  to_any_base = approaches(links, links_into, mountain.bases, since)
+  var travel = Travel { links, to_junction, to_any_base, goals: [] }
+  travel.goals = mountain.patrollers.map(patroller => travel.goal_of(patroller))
+  travel
+}
+
+// Someone who can't get to their own home from the start has to end at any base instead. If they
+// can't get to one, or if there's no base, they may end anywhere.
+fn Travel.goal_of(self, patroller: Patroller) -> Goal? {
+  [patroller.home, :any_base].first_where(goal => {
+    @to_goal(goal).quickest(patroller.junction, patroller.starts) is not none
+  })
+}
+
+fn Travel.to_goal(self, goal: Goal) -> read Approaches {
+  match goal {
+    :base(base) => @to_junction[Int(base)]
+    :any_base => @to_any_base
   }
-
-  Travel { links, to, homes }
 }
 
 fn links_of(mountain: Mountain) -> List<Link> {
@@ -82,17 +90,17 @@ fn links_of(mountain: Mountain) -> List<Link> {
   links
 }
 
-// Dijkstra's search, backward from the goals. It keeps a slower way from a junction only if that
-// can be taken later than all of the quicker ones.
+// Dijkstra's search, backward from the destinations. It keeps a slower way from a junction only if
+// that can be taken later than all of the quicker ones.
 fn approaches(
   links: [Link],
   links_into: [List<Size>],
-  goals: [JunctionId],
+  destinations: [JunctionId],
   since: Time,
 ) -> Approaches {
   var found = List.filled(links_into.size, List<Way>()), queue = Heap<(Size, Way)>()
-  for goal in goals {
-    queue.push((Int(goal), Way { minutes: 0, leave_by: any_time, first_link: 0 }), is_better)
+  for to in destinations {
+    queue.push((Int(to), Way { minutes: 0, leave_by: any_time, first_link: 0 }), is_better)
   }
 
   while queue.pop(is_better) is some((junction, way)) {
@@ -149,14 +157,14 @@ fn Approaches.quickest(self, from: JunctionId, leaving: Time) -> Way? {
 
 // How long the quickest way takes, or none if there's no way at that time.
 pub fn Travel.minutes(self, from: JunctionId, to: JunctionId, leaving: Time) -> Int? {
-  @to[Int(to)].quickest(from, leaving)?.minutes
+  @to_junction[Int(to)].quickest(from, leaving)?.minutes
 }
 
 pub fn Travel.anyone_can_reach(self, patrollers: [Patroller], junction: JunctionId) -> Bool {
   patrollers.any(patroller => @minutes(patroller.junction, junction, patroller.starts) is not none)
 }
 
-// Whether anyone could go straight to the run and clear it at once, without losing their way home.
+// Whether anyone could go straight to the run and clear it at once, without being stranded.
 pub fn Travel.anyone_can_clear(self, patrollers: [Patroller], run: Run) -> Bool {
   for index, patroller in patrollers {
     trip = @minutes(patroller.junction, run.top, patroller.starts) else continue
@@ -169,24 +177,24 @@ pub fn Travel.anyone_can_clear(self, patrollers: [Patroller], run: Run) -> Bool 
 
 // The legs of the quickest way, or none if there's no way at that time.
 pub fn Travel.legs(self, from: JunctionId, to: JunctionId, leaving: Time) -> List<Leg>? {
-  @legs_by(@to[Int(to)], from, leaving)
+  @legs_by(@to_junction[Int(to)], from, leaving)
 }
 
-// Whether someone who's there at that time has lost the way home that they started with.
+// Whether someone who's there at that time has lost the way to their goal.
 pub fn Travel.strands(self, who: PatrollerId, junction: JunctionId, time: Time) -> Bool {
-  @homes[Int(who)] is some(home) and time > @to[home].last_chance[Int(junction)]
+  @goals[Int(who)] is some(goal) and time > @to_goal(goal).last_chance[Int(junction)]
 }
 
-// How long the quickest way home takes. Someone who can't reach any base stays where they are.
+// How long the quickest way to their goal takes. Someone who has no goal stays where they are.
 pub fn Travel.minutes_home(self, who: PatrollerId, from: JunctionId, leaving: Time) -> Int? {
-  home = @homes[Int(who)] else return 0
-  @to[home].quickest(from, leaving)?.minutes
+  goal = @goals[Int(who)] else return 0
+  @to_goal(goal).quickest(from, leaving)?.minutes
 }
 
-// The legs of that way. Like its minutes, they're none for someone who has lost their way home.
+// The legs of that way. Like its minutes, they're none for someone who is stranded.
 pub fn Travel.legs_home(self, who: PatrollerId, from: JunctionId, leaving: Time) -> List<Leg>? {
-  home = @homes[Int(who)] else return []
-  @legs_by(@to[home], from, leaving)
+  goal = @goals[Int(who)] else return []
+  @legs_by(@to_goal(goal), from, leaving)
 }
 
 fn Travel.legs_by(self, ways: Approaches, from: JunctionId, leaving: Time) -> List<Leg>? {
