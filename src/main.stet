@@ -70,7 +70,7 @@ fn main() -> u8 {
         and io.printed() is some(text)
         and report.gives_verdict(text, made)
         and report.names_missed_runs(text, made)
-        and report.names_stranded(text, made)
+        and report.names_those_away(text, made)
     }
   }
 

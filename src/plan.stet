@@ -18,7 +18,8 @@ pub type Plan {
   pub readonly mountain: Mountain,
   pub readonly routes: List<Route>,  // One for each patroller, in the same order.
   pub readonly missed: List<RunId>,
-  pub readonly stranded: List<PatrollerId>,  // Those who don't get home, if there's a base.
+  // Those who don't get home, if there's a base. Some of them may be safe at another one.
+  pub readonly away_from_home: List<PatrollerId>,
 }
   claim @mountain.all_marks_count()
   claim can_be_followed(@mountain, @routes)
@@ -28,7 +29,7 @@ pub type Plan {
   claim nobody_loses_their_way_home(@mountain, @routes)
   claim nobody_loses_their_way_to_a_base(@mountain, @routes)
   claim lists_missed_runs(@mountain, @routes, @missed)
-  claim lists_stranded(@mountain, @routes, @stranded)
+  claim lists_those_away(@mountain, @routes, @away_from_home)
 
 // The rules, as they're stated for the proofs.
 
@@ -158,7 +159,9 @@ spec fn has_way_to(mountain: Mountain, patroller: Patroller, goal: Goal) -> Bool
 
 spec fn nobody_loses_their_way_home(mountain: Mountain, routes: [Route]) -> Bool {
   every who, patroller in mountain.patrollers {
-    if is_stranded(mountain, routes, who) { not has_way_to(mountain, patroller, patroller.home) }
+    if ends_away_from_home(mountain, routes, who) {
+      not has_way_to(mountain, patroller, patroller.home)
+    }
   }
 }
 
@@ -171,21 +174,21 @@ spec fn nobody_loses_their_way_to_a_base(mountain: Mountain, routes: [Route]) ->
   }
 }
 
-spec fn is_stranded(mountain: Mountain, routes: [Route], who: Int) -> Bool {
+spec fn ends_away_from_home(mountain: Mountain, routes: [Route], who: Int) -> Bool {
   mountain.bases.size > 0
     and mountain.patrollers.get(who) is some(patroller)
     and routes.get(who) is some(route)
     and not ends_at(mountain, patroller, route, patroller.home)
 }
 
-spec fn lists_stranded(mountain: Mountain, routes: [Route], stranded: [PatrollerId]) -> Bool {
-  (every id in stranded { is_stranded(mountain, routes, Int(id)) })
+spec fn lists_those_away(mountain: Mountain, routes: [Route], away: [PatrollerId]) -> Bool {
+  (every id in away { ends_away_from_home(mountain, routes, Int(id)) })
     and every who in 0..routes.size {
-      if is_stranded(mountain, routes, who) {
-        any id in stranded { Int(id) == who }
+      if ends_away_from_home(mountain, routes, who) {
+        any id in away { Int(id) == who }
       }
     }
-    and every i in 1..stranded.size { Int(stranded[i - 1]) < Int(stranded[i]) }
+    and every i in 1..away.size { Int(away[i - 1]) < Int(away[i]) }
 }
 
 // A way down that a skier could take: each run begins where the one before it ends.
@@ -277,15 +280,15 @@ pub fn Plan.checked(mountain: Mountain, routes: [Route]) -> Plan? {
   if not check_order(mountain, routes) or not check_repeats(mountain, routes) { return none }
   if not check_endings(mountain, routes) { return none }
   missed = find_missed(mountain, routes)
-  Plan { mountain, routes, missed, stranded: find_stranded(mountain, routes) }
+  Plan { mountain, routes, missed, away_from_home: find_those_away(mountain, routes) }
 }
 
 pub fn Plan.is_complete(self) -> Bool {
   claim result
     == ((every run in 0..@mountain.runs.size { is_covered(@mountain, @routes, run) })
-      and every who in 0..@routes.size { not is_stranded(@mountain, @routes, who) })
+      and every who in 0..@routes.size { not ends_away_from_home(@mountain, @routes, who) })
 
-  @missed.is_empty() and @stranded.is_empty()
+  @missed.is_empty() and @away_from_home.is_empty()
 }
 
 pub fn end_of(patroller: Patroller, route: [Leg]) -> JunctionId {
@@ -418,15 +421,15 @@ fn find_missed(mountain: Mountain, routes: [Route]) -> List<RunId> {
   missed
 }
 
-fn find_stranded(mountain: Mountain, routes: [Route]) -> List<PatrollerId> {
+fn find_those_away(mountain: Mountain, routes: [Route]) -> List<PatrollerId> {
   require routes.size == mountain.patrollers.size
-  claim lists_stranded(mountain, routes, result)
+  claim lists_those_away(mountain, routes, result)
 
   if mountain.bases.is_empty() { return [] }
-  var stranded = List<PatrollerId>()
+  var away = List<PatrollerId>()
   for id: PatrollerId, patroller in mountain.patrollers {
-    if not mountain.is_at(end_of(patroller, routes[Int(id)]), patroller.home) { stranded.push(id) }
+    if not mountain.is_at(end_of(patroller, routes[Int(id)]), patroller.home) { away.push(id) }
   }
 
-  stranded
+  away
 }

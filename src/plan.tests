@@ -106,14 +106,14 @@ test "routes are refused if they leave someone out who could have got to a base"
     """)
   route: Route = each([], [clear_left])
   expected: List<PatrollerId>? = if is_refused { none } else { [PatrollerId(0)] }
-  expect Plan.checked(mountain, [route])?.stranded == expected
+  expect Plan.checked(mountain, [route])?.away_from_home == expected
 }
 
 test "someone whose home is named isn't home at another base" {
   lines = "base B\nbase C\nrun Left: A -> B, 4 min\nrun Lower: B -> C, 3 min\n"
     + "patroller Ana: A, starts 00:01"
-  expect Plan.checked(mountain_of(lines), [[clear_left]])?.stranded == []
+  expect Plan.checked(mountain_of(lines), [[clear_left]])?.away_from_home == []
   expect Plan.checked(mountain_of("{lines}, home C"), [[clear_left]]) is none
-  expect Plan.checked(mountain_of("base F\n{lines}, home F"), [[clear_left]])?.stranded
+  expect Plan.checked(mountain_of("base F\n{lines}, home F"), [[clear_left]])?.away_from_home
     == [PatrollerId(0)]
 }

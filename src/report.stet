@@ -17,13 +17,13 @@ spec fn has_line_for(text: [u8], name: [u8]) -> Bool {
   text.contains("\n  ".bytes + name + ": ".bytes)
 }
 
-pub spec fn names_stranded(text: [u8], plan: Plan) -> Bool {
-  every id in plan.stranded { text.contains(whereabouts(plan, id)) }
+pub spec fn names_those_away(text: [u8], plan: Plan) -> Bool {
+  every id in plan.away_from_home { text.contains(whereabouts(plan, id)) }
 }
 
 pub fn render(plan: Plan, travel: Travel) -> Text {
   claim gives_verdict(result, plan) and names_missed_runs(result, plan)
-  claim names_stranded(result, plan)
+  claim names_those_away(result, plan)
 
   var text = headline(plan) + "\n" + home_line(plan)
   if not plan.missed.is_empty() { text += missed_section(plan, travel) }
@@ -40,7 +40,7 @@ fn headline(plan: Plan) -> Text {
     return "INCOMPLETE: {plan.missed.size} of {open} will NOT be cleared."
   }
 
-  if not plan.stranded.is_empty() {
+  if not plan.away_from_home.is_empty() {
     return "INCOMPLETE: no run is missed, but not everyone can get home."
   }
 
@@ -53,13 +53,13 @@ fn headline(plan: Plan) -> Text {
 
 // The second line, which is empty if there's no base or nothing to say.
 fn home_line(plan: Plan) -> Text {
-  claim names_stranded(result, plan)
+  claim names_those_away(result, plan)
 
   if plan.mountain.bases.is_empty() { return "" }
-  if not plan.stranded.is_empty() {
+  if not plan.away_from_home.is_empty() {
     var line = "NO WAY HOME: "
-    for at, id in plan.stranded {
-      invariant every done in plan.stranded[..at] { line.contains(whereabouts(plan, done)) }
+    for at, id in plan.away_from_home {
+      invariant every done in plan.away_from_home[..at] { line.contains(whereabouts(plan, done)) }
 
       if at > 0 { line += ", " }
       line += whereabouts(plan, id)

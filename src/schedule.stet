@@ -61,7 +61,7 @@ type Progress { junction: JunctionId, free_at: Time, moving: Int = 0 }
 type Offer { patroller: PatrollerId, start: Time, trip: Int }
 
 // Who is to do a job, or why nobody can.
-type Answer = taken(Offer) | out_of_reach | no_way_home
+type Answer = taken(Offer) | out_of_reach | would_strand
 
 // Returns the jobs with nobody assigned, and those with the longest descent below them first. Runs
 // that are in a loop or that nobody can clear, and those below them, are left out, since no plan
@@ -163,7 +163,7 @@ inline fn ask_team(
     offer = offer_of(travel, team, PatrollerId(index), run.top, not_before) else continue
     if best is some(rival) and (rival.start, rival.trip) <= (offer.start, offer.trip) { continue }
     if travel.strands(offer.patroller, run.bottom, offer.start + run.minutes) {
-      refusal = :no_way_home
+      refusal = :would_strand
     } else {
       best = offer
     }
