@@ -135,7 +135,7 @@ pub fn Mountain.catchment(self, junction: JunctionId) -> List<JunctionId> {
       if is_marked_way(self, way.runs, other, junction) { found.has(other) }
     }
   } by {
-    no_way_is_overlooked(self, found, way.runs, other, junction)
+    no_top_is_overlooked(self, found, way.runs, other, junction)
   }
 
   found
@@ -160,7 +160,7 @@ pub fn Mountain.latest_mark_above(self, junction: JunctionId) -> Time? {
 
 // The rest of this file is lemmas, for the proofs above and for those about a plan.
 
-proof fn no_way_is_overlooked(
+proof fn no_top_is_overlooked(
   mountain: Mountain,
   found: [JunctionId],
   way: [Size],
@@ -171,14 +171,14 @@ proof fn no_way_is_overlooked(
   claim if is_marked_way(mountain, way, from, to) { found.has(from) }
 
   if way.size > 0 and mountain.runs.get(way[0]) is some(run) {
-    no_way_is_overlooked(mountain, found, way[1..], run.bottom, to)
+    no_top_is_overlooked(mountain, found, way[1..], run.bottom, to)
   }
 }
 
 pub proof fn spills_to_itself(mountain: Mountain, junction: JunctionId) {
   claim mountain.spills(junction, junction)
 
-  by_way_of(mountain, Descent { runs: [] }, junction, junction)
+  spills_by_way_of(mountain, Descent { runs: [] }, junction, junction)
 }
 
 pub proof fn spills_from_the_top(mountain: Mountain, run: Size, to: JunctionId) {
@@ -192,7 +192,7 @@ pub proof fn spills_from_the_top(mountain: Mountain, run: Size, to: JunctionId) 
     }
   } by {
     prove ([run] + way.runs)[1..] == way.runs
-    by_way_of(mountain, Descent { runs: [run] + way.runs }, mountain.runs[run].top, to)
+    spills_by_way_of(mountain, Descent { runs: [run] + way.runs }, mountain.runs[run].top, to)
   }
 }
 
@@ -203,7 +203,7 @@ pub proof fn unmarked_runs_feed_directly(mountain: Mountain, junction: JunctionI
   }
 }
 
-proof fn by_way_of(mountain: Mountain, way: Descent, from: JunctionId, to: JunctionId) {
+proof fn spills_by_way_of(mountain: Mountain, way: Descent, from: JunctionId, to: JunctionId) {
   require is_marked_way(mountain, way.runs, from, to)
   claim mountain.spills(from, to)
 }

@@ -11,7 +11,7 @@ fn can_reach(mountain: Mountain, patroller: Patroller, goal: Goal) -> Bool {
       is_reached_by(arrivals, destination(patroller, way.legs), end_time(patroller, way.legs))
     }
   } by {
-    no_way_is_overlooked(mountain, patroller, arrivals, way.legs)
+    no_journey_is_overlooked(mountain, patroller, arrivals, way.legs)
   }
 
   for junction, arrival in arrivals {
@@ -27,7 +27,7 @@ fn earliest_arrivals(mountain: Mountain, patroller: Patroller) -> List<Time?> {
 
   var arrivals = List<Time?>.filled(mountain.junctions.size, none)
   arrivals[Int(patroller.junction)] = patroller.starts
-  proof by_way_of(
+  proof arrives_by_way_of(
     mountain,
     patroller,
     Journey { legs: [] },
@@ -143,11 +143,11 @@ proof fn one_leg_further(mountain: Mountain, patroller: Patroller, leg: Leg) {
       can_be_at(mountain, patroller, Int(leg.to), leg.end)
     }
   } by {
-    by_way_of(mountain, patroller, Journey { legs: way.legs + [leg] }, Int(leg.to), leg.end)
+    arrives_by_way_of(mountain, patroller, Journey { legs: way.legs + [leg] }, Int(leg.to), leg.end)
   }
 }
 
-proof fn by_way_of(
+proof fn arrives_by_way_of(
   mountain: Mountain,
   patroller: Patroller,
   way: Journey,
@@ -158,7 +158,7 @@ proof fn by_way_of(
   claim can_be_at(mountain, patroller, junction, time)
 }
 
-proof fn no_way_is_overlooked(
+proof fn no_journey_is_overlooked(
   mountain: Mountain,
   patroller: Patroller,
   arrivals: [Time?],
@@ -170,6 +170,6 @@ proof fn no_way_is_overlooked(
   }
 
   if way.size > 0 {
-    no_way_is_overlooked(mountain, patroller, arrivals, way[..way.size - 1])
+    no_journey_is_overlooked(mountain, patroller, arrivals, way[..way.size - 1])
   }
 }
