@@ -248,17 +248,6 @@ test "only a run that exists can be marked as cleared" {
   expect mistakes_in("{line}\n{chair}") == [`a:1: expected "cleared run NAME"`]
 }
 
-test "a lift is warned of if it stops over twelve hours after anyone starts" {
-  early = "patroller Ben: Top, starts 04:29"
-  late = "patroller Cy: Top, starts 16:10"
-  team = each("{early}\n{late}", "{late}\n{early}")
-  lifts = "lift Tow: Base -> Top, 1 min, stops 16:29\nlift Gondola: Base -> Top, 1 min, stops 17:00"
-  advice =
-    "over 12 hours after Ben starts at 04:29. Write 4 pm as 16:00, and ten past midnight as 24:10."
-  expect warnings(read_one("{every_kind}\n{team}\n{lifts}"))
-    == ["Chair stops at 16:30, {advice}", "Gondola stops at 17:00, {advice}"]
-}
-
 test "damaged input is read or refused, without a panic" (position: u16, new_byte: u8?) {
   var bytes = copy every_kind.bytes
   index = Int(position) % bytes.size

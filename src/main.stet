@@ -8,6 +8,7 @@ import ./planner
 import ./report
 import ./search
 import ./travel { Travel }
+import ./warnings
 
 // Plans ski patrollers' closing routes. The files are read as one, and have lines like these:
 //
@@ -81,7 +82,7 @@ fn main() -> u8 {
     return exit_bad_input
   }
 
-  for warning in input.warnings(written) + input.mark_warnings(written) {
+  for warning in warnings.about_lifts(written) + warnings.about_marks(written) {
     io.print_error("sweep: warning: {warning}")
   }
 
