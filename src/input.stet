@@ -11,17 +11,30 @@ pub data InvalidInput { mistakes: List<Text> }
 // What's wrong with one line.
 type Mistake { message: Text }
 
-table Kind  | layout: Str {
-  junction  | "junction NAME"
-  run       | "run NAME: TOP -> BOTTOM, 5 min"
-  lift      | "lift NAME: FROM -> TO, 8 min, stops 16:30"
-  patroller | "patroller NAME: JUNCTION, starts 16:00"
+// Lines are read in stages, so that a name is known before any line that refers to it.
+type Stage = junctions | bases | details | conditions
+
+// Each kind of line is named for its first word. Its layout is for the messages about mistakes.
+table Kind  | stage: Stage | layout: Str {
+  junction  | :junctions   | `"junction NAME"`
+  base      | :bases       | `"base JUNCTION"`
+  run       | :details     | `"run NAME: TOP -> BOTTOM, 5 min"`
+  lift      | :details     | `"lift NAME: FROM -> TO, 8 min, stops 16:30"`
+  patroller | :details     | `"patroller NAME: JUNCTION, starts 16:00"`
+  closed    | :conditions  | `"closed run NAME" or "closed lift NAME"`
+  cleared   | :conditions  | `"cleared run NAME"`
 }
 
-// A line that isn't blank or a comment, as its first word and the rest.
-type Line { file: Text, number: Int, keyword: Text, rest: Text }
+// A line that isn't blank or a comment. Its kind is none if its first word isn't one.
+type Line { file: Text, number: Int, kind: Kind?, rest: Text }
 
 fn Line.place(self) -> Text { "{@file}:{@number}" }
+
+// What follows the colon, split at its commas.
+fn Line.fields(self) -> List<Str> {
+  (_, some(details)) = @rest.cut(':') else return []
+  details.split(',').map(field => field.trim())
+}
 
 type Reader {
   mountain: Mountain = Mountain {},
@@ -37,7 +50,8 @@ pub fn read(sources: [Source]) -> Mountain {
   var reader = Reader {}, mistakes = List<(Int, Text)>()
   for stage in Stage.all {
     for position, line in lines {
-      if stage_of(line.keyword) != stage { continue }
+      // A line of no known kind is a mistake at any stage, and is reported just once.
+      if (line.kind?.stage else :details) != stage { continue }
       reader.read_line(line) catch mistake {
         mistakes.push((position, "{line.place()}: {mistake.message}"))
       }
@@ -54,23 +68,13 @@ pub fn read(sources: [Source]) -> Mountain {
   reader.open_mountain()
 }
 
-// Lines are read in stages, so that a name is known before any line that refers to it.
-type Stage = junctions | bases | details | conditions
-
-table stage_of(keyword: Str) -> Stage {
-  "junction"            => :junctions
-  "base"                => :bases
-  "closed" or "cleared" => :conditions
-  else                  => :details
-}
-
 fn lines_of(source: Source) -> List<Line> {
   var lines = List<Line>()
   for index, raw in with_line_feeds(source.text).trim_prefix("\u{feff}").lines() {
     text = single_spaced(raw)
     if text.is_empty() or text.starts_with("#") { continue }
     (keyword, rest) = first_word(text)
-    lines.push(Line { file: source.name, number: index + 1, keyword, rest })
+    lines.push(Line { file: source.name, number: index + 1, kind: Kind.from_name(keyword), rest })
   }
 
   lines
@@ -102,47 +106,54 @@ fn first_word(text: Str) -> (Text, Text) {
 }
 
 fn Reader.read_line(edit self, line: Line) {
-  if line.keyword == "closed" { return @close(line.rest) }
-  if line.keyword == "cleared" { return @mark(line.rest) }
-  if line.keyword == "base" { return @add_base(line.rest) }
-  kind = Kind.from_name(line.keyword) else fail Mistake {
-    message: "a line must begin with junction, base, run, lift, patroller, closed or cleared",
-  }
-
-  (written_name, details) = line.rest.cut(':')
-  name = @declare(kind, written_name.trim(), line)
-  fields: List<Str> = if details is some(text) { text.split(',').map(f => f.trim()) } else { [] }
+  kind = line.kind else fail unknown_kind()
   match kind {
-    :junction => {
-      [] = fields else fail wrong_layout(kind)
-      @junction_ids[key_of(name)] = JunctionId(@mountain.junctions.size)
-      @mountain.junctions.push(name)
-    }
-    :run => {
-      [ends, duration] = fields else fail wrong_layout(kind)
-      (top, bottom) = @ends(kind, ends)
-      @mountain.runs.push(Run { name, top, bottom, minutes: read_minutes(duration) })
-    }
-    :lift => {
-      [ends, duration, stops] = fields else fail wrong_layout(kind)
-      (from, to) = @ends(kind, ends)
-      minutes = read_minutes(duration)
-      @mountain.lifts.push(Lift { name, from, to, minutes, stops: read_time("stops", stops) })
-    }
-    :patroller => {
-      [place, time, ..] = fields else fail wrong_layout(kind)
-      if fields.size > 3 { fail wrong_layout(kind) }
-      junction = @junction(place)
-      starts = read_time("starts", time)
-      home: Goal = if fields.get(2) is some(field) { :base(@home(field)) } else { :any_base }
-      @mountain.patrollers.push(Patroller { name, junction, starts, home })
-    }
+    :junction => @add_junction(line)
+    :base => @add_base(line)
+    :run => @add_run(line)
+    :lift => @add_lift(line)
+    :patroller => @add_patroller(line)
+    :closed => @close(line)
+    :cleared => @mark(line)
   }
 }
 
-fn Reader.add_base(edit self, name: Str) {
-  if name.is_empty() { fail Mistake { message: `expected "base JUNCTION"` } }
-  @mountain.bases.push_unique(@junction(name))
+fn Reader.add_junction(edit self, line: Line) {
+  name = @declare(:junction, line)
+  [] = line.fields() else fail wrong_layout(:junction)
+  @junction_ids[key_of(name)] = JunctionId(@mountain.junctions.size)
+  @mountain.junctions.push(name)
+}
+
+fn Reader.add_base(edit self, line: Line) {
+  if line.rest.is_empty() { fail wrong_layout(:base) }
+  @mountain.bases.push_unique(@junction(line.rest))
+}
+
+fn Reader.add_run(edit self, line: Line) {
+  name = @declare(:run, line)
+  [ends, duration] = line.fields() else fail wrong_layout(:run)
+  (top, bottom) = @ends(:run, ends)
+  @mountain.runs.push(Run { name, top, bottom, minutes: read_minutes(duration) })
+}
+
+fn Reader.add_lift(edit self, line: Line) {
+  name = @declare(:lift, line)
+  [ends, duration, stops] = line.fields() else fail wrong_layout(:lift)
+  (from, to) = @ends(:lift, ends)
+  minutes = read_minutes(duration)
+  @mountain.lifts.push(Lift { name, from, to, minutes, stops: read_time("stops", stops) })
+}
+
+fn Reader.add_patroller(edit self, line: Line) {
+  name = @declare(:patroller, line)
+  fields = line.fields()
+  [place, time, ..] = fields else fail wrong_layout(:patroller)
+  if fields.size > 3 { fail wrong_layout(:patroller) }
+  junction = @junction(place)
+  starts = read_time("starts", time)
+  home: Goal = if fields.get(2) is some(field) { :base(@home(field)) } else { :any_base }
+  @mountain.patrollers.push(Patroller { name, junction, starts, home })
 }
 
 fn Reader.home(self, field: Str) -> JunctionId {
@@ -155,22 +166,18 @@ fn Reader.home(self, field: Str) -> JunctionId {
   fail Mistake { message: "there's no base named \"{name}\"" }
 }
 
-fn Reader.close(edit self, what: Str) {
-  (word, name) = first_word(what)
-  kind = match word {
-    "run" => Kind.run
-    "lift" => Kind.lift
-    else => fail Mistake { message: `expected "closed run NAME" or "closed lift NAME"` }
-  }
-
+fn Reader.close(edit self, line: Line) {
+  (word, name) = first_word(line.rest)
+  kind = Kind.from_name(word) else fail wrong_layout(:closed)
+  if kind is not :run | :lift { fail wrong_layout(:closed) }
   @closed.add(@declared_key(kind, name))
 }
 
 // Of several marks for one run, the latest time counts.
-fn Reader.mark(edit self, what: Str) {
-  (which, when) = what.cut(':')
+fn Reader.mark(edit self, line: Line) {
+  (which, when) = line.rest.cut(':')
   (word, name) = first_word(which.trim())
-  if word != "run" or name.is_empty() { fail Mistake { message: `expected "cleared run NAME"` } }
+  if word != "run" or name.is_empty() { fail wrong_layout(:cleared) }
   edit mark = @marks.get_or_insert(@declared_key(:run, name), Mark {})
   if when is some(field) {
     time = read_time("by", field.trim())
@@ -199,10 +206,17 @@ fn Reader.open_mountain(self) -> Mountain {
   }
 }
 
-fn wrong_layout(kind: Kind) -> Mistake { Mistake { message: "expected \"{kind.layout}\"" } }
+fn unknown_kind() -> Mistake {
+  words = Kind.all.map(kind => kind.name)
+  last = words.size - 1
+  Mistake { message: "a line must begin with {words[..last].join(", ")} or {words[last]}" }
+}
 
-// Checks a new name, and records where it was given.
-fn Reader.declare(edit self, kind: Kind, name: Str, line: Line) -> Text {
+fn wrong_layout(kind: Kind) -> Mistake { Mistake { message: "expected {kind.layout}" } }
+
+// Checks the new name before the line's colon, and records where it was given.
+fn Reader.declare(edit self, kind: Kind, line: Line) -> Text {
+  name = line.rest.cut(':').0.trim()
   if key_of(name).is_empty() { fail wrong_layout(kind) }
   if name.char_list().any(c => c.is_unsafe_to_print()) {
     fail Mistake { message: "a name can't contain a control character" }
