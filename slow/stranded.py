@@ -11,7 +11,7 @@ import sys
 sys.path.insert(0, os.path.join(os.path.dirname(__file__), "..", "test"))
 
 from bowls import bowl_day, check_time, with_way_out
-from checker import Day, Link
+from checker import Link
 from resorts import make_day
 from stranded import check_slowdown, face, one_lift_day
 
@@ -35,4 +35,4 @@ check_time(with_way_out(face(1000, 100), 1, 40))
 check_time(bowl_day(0, 130, 350, 60))
 largest = make_day(0, 450, 1000, 100)
 for bases in [[0], [449], range(450)]:
-    check_time(Day(largest.runs, largest.lifts, largest.patrollers, bases))
+    check_time(largest.replace(bases=bases))

@@ -39,14 +39,14 @@ def bowl_day(seed, junction_count, run_count, patroller_count):
 def with_way_out(day, floor, minutes):
     """The only base is one ride from the floor, on a lift that stops so long after the start."""
     lifts = {**day.lifts, "Out": Link(floor, floor + 1, 5, START + minutes)}
-    return Day(day.runs, lifts, day.patrollers, [floor + 1])
+    return day.replace(lifts=lifts, bases=[floor + 1])
 
 
 def check_time(day):
     """Compares the processor time with that of the same day with no base, and returns the plan."""
-    _, usual = timed_plan(Day(day.runs, day.lifts, day.patrollers))
+    _, usual = timed_plan(day.replace(bases=[]))
     outcome, seconds = timed_plan(day)
-    print(f"{seconds / usual:.1f} times as long:", outcome.text.partition("\n")[0], flush=True)
+    print(f"{seconds / usual:.1f} times as long:", outcome.headline, flush=True)
     assert seconds <= MAX_SLOWDOWN * usual
     return outcome
 
@@ -55,6 +55,6 @@ if __name__ == "__main__":
     days = [bowl_day(seed, 12, 29, 7 + seed % 4) for seed in range(8)] + [bowl_day(0, 45, 150, 25)]
     for day in days:
         outcome, _ = timed_plan(day)
-        assert not outcome.missed and not outcome.stranded, outcome.text
+        assert not outcome.missed and not outcome.away, outcome.text
 
     assert check_time(with_way_out(face(350, 60), 1, 20)).missed

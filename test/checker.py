@@ -1,8 +1,10 @@
-"""Runs the built program, and checks every line that it prints against the rules in NOTES.md.
+"""Runs the built program, and checks every line that it prints against the rules.
 
-It shares no code with the program, so it also covers reading the files and writing out the plan.
+Those are in NOTES.md and README.md. It shares no code with the program, so it also covers reading
+the files and writing out the plan.
 """
 import collections
+import dataclasses
 import functools
 import heapq
 import math
@@ -15,7 +17,7 @@ Link = collections.namedtuple("Link", "source target minutes stops", defaults=[m
 Patroller = collections.namedtuple("Patroller", "junction starts")
 Row = collections.namedtuple("Row", "start end verb cells")
 Clearing = collections.namedtuple("Clearing", "by start end")
-Outcome = collections.namedtuple("Outcome", "text missed finish minutes_moving stranded")
+Outcome = collections.namedtuple("Outcome", "text headline missed finish minutes_moving away")
 
 
 def show(time):
@@ -30,26 +32,42 @@ def counted(count, noun):
     return f"{count:,} {noun}" + ("" if count == 1 else "s")
 
 
+@dataclasses.dataclass
 class Day:
     """The open runs, the open lifts and the patrollers, each by name. Junction 7 is named J7.
 
-    `homes` has the base of each patroller whose line names one, `marks` has the open runs that are
-    marked as cleared, and `times` has the time of each mark that gives one. `marked` has the runs
-    whose marks count, and `ignored` has the unmarked runs that lead down to each of the others.
+    `homes` has the base of each patroller whose line names one. `written_marks` has each open run
+    that a line marks as cleared, with its time or None. They're split into `counted_marks`, and
+    `ignored_marks`, which has the unmarked runs that lead down to each one that doesn't count.
     """
 
-    def __init__(self, runs, lifts, patrollers, bases=(), homes=(), marks=(), times=()):
-        self.runs, self.lifts, self.patrollers = runs, lifts, patrollers
-        self.bases, self.homes, self.marks, self.times = bases, dict(homes), set(marks), dict(times)
-        above = {m: self.leading_to(runs[m].source, self.marks) - self.marks for m in self.marks}
-        self.ignored = {name: unmarked for name, unmarked in above.items() if unmarked}
-        self.marked = self.marks - self.ignored.keys()
-        self.above = functools.cache(lambda junction: self.leading_to(junction, self.marked))
+    runs: dict
+    lifts: dict
+    patrollers: dict
+    bases: list = ()
+    homes: dict = dataclasses.field(default_factory=dict)
+    written_marks: dict = dataclasses.field(default_factory=dict)
+    extra_junctions: list = ()  # To declare, even if no run or lift goes there.
+
+    def __post_init__(self):
+        written = self.written_marks.keys()
+        above = {m: self.leading_to(self.runs[m].source, written) - written for m in written}
+        self.ignored_marks = {m: unmarked for m, unmarked in above.items() if unmarked}
+        self.counted_marks = {m: time for m, time in self.written_marks.items() if not above[m]}
+        self.above = functools.cache(lambda junction: self.leading_to(junction, self.counted_marks))
+        self.links = [*self.runs.values(), *self.lifts.values()]
         self.links_from = collections.defaultdict(list)
-        for link in [*runs.values(), *lifts.values()]:
+        for link in self.links:
             self.links_from[link.source].append(link)
 
+    def replace(self, **parts):
+        """The same day, apart from those parts."""
+        return dataclasses.replace(self, **parts)
+
     def lines(self):
+        ends = {end for link in self.links for end in (link.source, link.target)}
+        for junction in sorted(ends.union(self.extra_junctions)):
+            yield f"junction J{junction}"
         for name, (top, bottom, minutes, _) in self.runs.items():
             yield f"run {name}: J{top} -> J{bottom}, {minutes} min"
         for name, (source, target, minutes, stops) in self.lifts.items():
@@ -59,8 +77,8 @@ class Day:
             yield f"patroller {name}: J{junction}, starts {show(starts)}{home}"
         for base in self.bases:
             yield f"base J{base}"
-        for name in sorted(self.marks):
-            by = f": by {show(self.times[name])}" if name in self.times else ""
+        for name, time in sorted(self.written_marks.items()):
+            by = "" if time is None else f": by {show(time)}"
             yield f"cleared run {name}{by}"
 
     def leading_to(self, junction, marked):
@@ -73,11 +91,11 @@ class Day:
 
     def feeders(self, junction):
         """The runs above the junction that have to be cleared in the plan."""
-        return self.above(junction) - self.marked
+        return self.above(junction) - self.counted_marks.keys()
 
     def timed_marks(self, junction):
-        marks = self.above(junction) & self.marked
-        return {name: self.times[name] for name in marks if name in self.times}
+        times = {name: self.counted_marks.get(name) for name in self.above(junction)}
+        return {name: time for name, time in times.items() if time is not None}
 
     def safe_at(self, junction, cleared):
         """When every run above the junction is finished, which may be never."""
@@ -162,7 +180,7 @@ def check_route(day, who, rows, cleared):
             assert row.end <= link.stops and notes == [f"stops {show(link.stops)}"], row
         elif row.verb == "ski":
             assert notes == ["travel only"], row
-            if name not in cleared and name not in day.marked:
+            if name not in cleared and name not in day.counted_marks:
                 assert row.start < day.safe_at(junction, cleared), ("it could be cleared", row)
         else:
             assert row.verb == "CLEAR", row
@@ -180,7 +198,7 @@ def check_route(day, who, rows, cleared):
 
 def check_clearing(day, who, row, arrived, cleared):
     name, _, *notes = row.cells
-    assert name not in day.marked, row
+    assert name not in day.counted_marks, row
     top = day.runs[name].source
     assert row.start == max(arrived, day.safe_at(top, cleared)), row
     others = [f"{run} ({cleared[run].by})" for run in day.feeders(top) if cleared[run].by != who]
@@ -231,9 +249,9 @@ def check_missed(day, missed, lines, cleared, free):
         assert reason in true, (name, reason)
 
 
-def home_lines(day, routes, stranded):
-    if stranded:
-        return [f"NO WAY HOME: {', '.join(f'{who} at J{end}' for who, end in stranded.items())}."]
+def home_lines(day, routes, away):
+    if away:
+        return [f"NO WAY HOME: {', '.join(f'{who} at J{end}' for who, end in away.items())}."]
     ends = [rows[-1].end for rows in routes.values() if rows]
     return [f"Everyone is home by {show(max(ends))}."] if day.bases and ends else []
 
@@ -245,22 +263,22 @@ def check_plan(day, text):
     assert len(sections) == len(day.patrollers) and headings.keys() == day.patrollers.keys()
     routes = {who: list(map(read_row, lines[1:])) for who, lines in zip(headings, sections)}
     cleared = find_clearings(routes)
-    free, stranded = {}, {}
+    free, away = {}, {}
     for who, rows in routes.items():
         free[who], end = check_route(day, who, rows, cleared)
         assert headings[who] == heading_for(who, rows, end), headings[who]
         if day.bases and end not in day.homes_of(who):
-            stranded[who] = end
-    assert under_it == home_lines(day, routes, stranded), under_it
+            away[who] = end
+    assert under_it == home_lines(day, routes, away), under_it
 
-    missed = day.runs.keys() - day.marked - cleared.keys()
-    times = [time for name, time in day.times.items() if name in day.marked]
+    missed = day.runs.keys() - day.counted_marks.keys() - cleared.keys()
+    times = [time for time in day.counted_marks.values() if time is not None]
     finish = max([clearing.end for clearing in cleared.values()] + times, default=None)
     open_runs = counted(len(day.runs), "open run")
     if missed:
         assert headline == f"INCOMPLETE: {len(missed)} of {open_runs} will NOT be cleared."
         check_missed(day, missed, missed_lines, cleared, free)
-    elif stranded:
+    elif away:
         assert headline == "INCOMPLETE: no run is missed, but not everyone can get home."
     elif finish is not None:
         assert headline == f"COMPLETE: {open_runs}, all cleared by {show(finish)}."
@@ -269,7 +287,7 @@ def check_plan(day, text):
     else:
         assert headline == "COMPLETE: no run is open."
     moving = [minutes_moving(rows) for rows in routes.values()]
-    return Outcome(text, missed, finish, moving, stranded)
+    return Outcome(text, headline, missed, finish, moving, away)
 
 
 def check_warnings(day, text):
@@ -278,12 +296,14 @@ def check_warnings(day, text):
         r"since (.+) leads down to it and isn't marked\."
     )
     matches = [re.fullmatch(warning, line) for line in text.splitlines()]
-    assert all(matches) and sorted(match[1] for match in matches) == sorted(day.ignored), text
-    assert all(match[2] in day.ignored[match[1]] for match in matches), text
+    assert all(matches), text
+    assert sorted(match[1] for match in matches) == sorted(day.ignored_marks), text
+    assert all(match[2] in day.ignored_marks[match[1]] for match in matches), text
 
 
-def plan_and_check(day, files, options=()):
-    """Plans the day from these lists of lines. If the plan is wrong, it's printed with them."""
+def plan_and_check(day, files=None, options=()):
+    """Plans the day, from its own lines or these lists of them. A wrong plan is printed with them."""
+    files = files or [list(day.lines())]
     names = [f"{index}.txt" for index in range(len(files))]
     for name, lines in zip(names, files):
         with open(name, "w") as file:
@@ -294,7 +314,7 @@ def plan_and_check(day, files, options=()):
     try:
         check_warnings(day, result.stderr)
         outcome = check_plan(day, result.stdout)
-        assert result.returncode == (1 if outcome.missed or outcome.stranded else 0), result.returncode
+        assert result.returncode == (1 if outcome.missed or outcome.away else 0), result.returncode
     except Exception:
         print(*sum(files, []), "", result.stdout, sep="\n", flush=True)
         raise

@@ -18,7 +18,7 @@ def check_one_hut(run_count, bases, finish):
     team = {"Ana": Patroller(HUT, START - 15)}
     team.update({f"P{i}": Patroller(VILLAGE, START) for i in range(50)})
     outcome, _ = timed_plan(Day(runs, {"Chair": Link(VILLAGE, SUMMIT, 5, 23 * 60)}, team, bases))
-    headline = outcome.text.partition("\n")[0]
+    headline = outcome.headline
     assert headline == f"COMPLETE: {len(runs)} open runs, all cleared by {finish}.", headline
 
 
@@ -40,8 +40,8 @@ def check_many_huts(seed):
             times[f"M{above}"] = START + rng.randrange(10)
 
     lifts = {name: lift._replace(stops=START + 12 * 60) for name, lift in resort.lifts.items()}
-    outcome, _ = timed_plan(Day(runs, lifts, team, [foot][: seed % 2], marks=times, times=times))
-    print(f"seed {seed}:", outcome.text.partition("\n")[0], flush=True)
+    outcome, _ = timed_plan(Day(runs, lifts, team, [foot][: seed % 2], written_marks=times))
+    print(f"seed {seed}:", outcome.headline, flush=True)
 
 
 if __name__ == "__main__":

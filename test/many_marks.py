@@ -5,7 +5,7 @@ It compares processor time with the same day's without those marks, so any machi
 """
 import random
 
-from checker import Day, Link
+from checker import Link
 from resorts import START, make_day
 from stranded import one_lift_day, timed_plan
 
@@ -14,17 +14,17 @@ MAX_SLOWDOWN = 1.5
 
 
 def check_marks(day, marks):
-    given = Day(day.runs, day.lifts, day.patrollers, marks=marks)
+    given = day.replace(written_marks=dict.fromkeys(marks))
     outcome, seconds = timed_plan(given)
-    expected, usual = timed_plan(Day(day.runs, day.lifts, day.patrollers, marks=given.marked))
-    print(f"{seconds / usual:.1f} times as long:", outcome.text.partition("\n")[0], flush=True)
-    assert given.ignored and outcome == expected and seconds <= MAX_SLOWDOWN * usual
+    expected, usual = timed_plan(day.replace(written_marks=given.counted_marks))
+    print(f"{seconds / usual:.1f} times as long:", outcome.headline, flush=True)
+    assert given.ignored_marks and outcome == expected and seconds <= MAX_SLOWDOWN * usual
 
 
 resort = make_day(0, 450, 1000, 100)
 lifts = {name: lift._replace(stops=START + 30) for name, lift in resort.lifts.items()}
 at_random = random.Random(0).sample(list(resort.runs), 900)
-check_marks(Day(resort.runs, lifts, resort.patrollers), at_random)
+check_marks(resort.replace(lifts=lifts), at_random)
 
 # A long ridge, written from the bottom up, with an unmarked run beside each part of it.
 ridge = {f"S{i}": Link(i, i + 1, 1) for i in reversed(range(150))}

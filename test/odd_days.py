@@ -30,7 +30,7 @@ def make_day(rng, junction_count, run_count, patroller_count):
     for index in range(patroller_count):
         junction = rng.choice([0, rng.randrange(junction_count)])
         patrollers[f"P{index}"] = Patroller(junction, start + rng.choice([0, rng.randrange(30)]))
-    return Day(runs, lifts, patrollers)
+    return Day(runs, lifts, patrollers, extra_junctions=range(junction_count))
 
 
 def close_some(rng, kind, links, lines):
@@ -44,9 +44,10 @@ def try_day(seed, junction_count, run_count, patroller_count, base_count=0, mark
     rng = random.Random(seed)
     whole = make_day(rng, junction_count, run_count, patroller_count)
     if base_count:
-        whole.bases = [rng.randrange(junction_count) for _ in range(base_count)]
-        whole.homes = {p: rng.choice(whole.bases) for p in whole.patrollers if rng.random() < 0.4}
-    lines = [f"junction J{junction}" for junction in range(junction_count)] + list(whole.lines())
+        bases = [rng.randrange(junction_count) for _ in range(base_count)]
+        homes = {who: rng.choice(bases) for who in whole.patrollers if rng.random() < 0.4}
+        whole = whole.replace(bases=bases, homes=homes)
+    lines = list(whole.lines())
     runs = close_some(rng, "run", whole.runs, lines)
     lifts = close_some(rng, "lift", whole.lifts, lines)
     marked = [name for name in whole.runs if marked_share and rng.random() < marked_share]
@@ -57,8 +58,8 @@ def try_day(seed, junction_count, run_count, patroller_count, base_count=0, mark
     latest = dict(sorted(timed))
     rng.shuffle(lines)
     split = rng.randint(0, len(lines))
-    marks = runs.keys() & marked
-    day = Day(runs, lifts, whole.patrollers, whole.bases, whole.homes, marks, latest)
+    marks = {name: latest.get(name) for name in marked if name in runs}
+    day = whole.replace(runs=runs, lifts=lifts, written_marks=marks)
     return plan_and_check(day, [lines[:split], lines[split:]])
 
 

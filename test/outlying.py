@@ -6,7 +6,7 @@ patroller for each of the bowl's runs. So the whole day has a complete plan too.
 """
 import random
 
-from checker import Day, Link, Patroller, plan_and_check
+from checker import Link, Patroller, plan_and_check
 from resorts import START, make_day
 
 
@@ -14,7 +14,7 @@ def easy_resort(seed, *size):
     """Every lift runs for an hour longer than a complete plan needs."""
     day = make_day(seed, *size)
     lifts = {name: lift._replace(stops=lift.stops + 60) for name, lift in day.lifts.items()}
-    return Day(day.runs, lifts, day.patrollers)
+    return day.replace(lifts=lifts)
 
 
 def with_bowl(day, run_count, ride_minutes):
@@ -23,13 +23,7 @@ def with_bowl(day, run_count, ride_minutes):
     runs = {f"Bowl{i}": Link(top, top + 1 + i, 5) for i in range(run_count)}
     lifts = {**day.lifts, "Snowcat": Link(0, top, ride_minutes, START + ride_minutes)}
     crew = {f"Crew{i}": Patroller(0, START) for i in range(run_count)}
-    return Day({**day.runs, **runs}, lifts, {**day.patrollers, **crew})
-
-
-def plan(day):
-    junction_count = 1 + max(run.target for run in day.runs.values())
-    junctions = [f"junction J{junction}" for junction in range(junction_count)]
-    return plan_and_check(day, [junctions + list(day.lines())])
+    return day.replace(runs=day.runs | runs, lifts=lifts, patrollers=day.patrollers | crew)
 
 
 def random_day(seed):
@@ -40,14 +34,15 @@ def random_day(seed):
 
 days = [with_bowl(easy_resort(2, 15, 30, 4), run_count=3, ride_minutes=90)]
 days += map(random_day, range(30))
-missed = [len(plan(day).missed) for day in days]
+missed = [len(plan_and_check(day).missed) for day in days]
 assert not any(missed), missed
 
 # The crew alone can clear the bowl by the time that the resort is swept. The 5% is for the search's
 # luck, as in resorts.py.
 for seed in range(8):
     resort = easy_resort(seed, 15, 30, 4)
-    alone = plan(resort).finish - START
-    outcome = plan(with_bowl(resort, run_count=3 - seed % 3, ride_minutes=min(90, alone - 5)))
+    alone = plan_and_check(resort).finish - START
+    day = with_bowl(resort, run_count=3 - seed % 3, ride_minutes=min(90, alone - 5))
+    outcome = plan_and_check(day)
     together = outcome.finish - START
     assert not outcome.missed and together <= 1.05 * alone, (seed, alone, together)

@@ -6,7 +6,7 @@ resort is also planned with runs marked at random, so that most of the marks don
 """
 import random
 
-from checker import Day, Patroller, find_clearings, read_row
+from checker import Patroller, find_clearings, read_row
 from resorts import START, make_day
 from stranded import timed_plan
 
@@ -26,14 +26,14 @@ def rest_of(day, text, time):
     for who, legs in done.items():
         if legs:
             team[who] = Patroller(int(legs[-1].cells[1].rpartition("J")[2]), legs[-1].end)
-    marks = find_clearings(done)
-    times = {name: clearing.end for name, clearing in marks.items() if clearing.end > time}
-    return Day(day.runs, day.lifts, team, marks=marks, times=times)
+    ends = {name: clearing.end for name, clearing in find_clearings(done).items()}
+    marks = {name: end if end > time else None for name, end in ends.items()}
+    return day.replace(patrollers=team, written_marks=marks)
 
 
 def expect_complete(day):
     outcome, seconds = timed_plan(day)
-    print(f"{len(day.marks)} marked, {seconds:.1f} s:", outcome.text.partition("\n")[0], flush=True)
+    print(f"{len(day.written_marks)} marked, {seconds:.1f} s:", outcome.headline, flush=True)
     assert not outcome.missed
     return outcome
 
@@ -43,5 +43,5 @@ for size in [(15, 30, 5), (45, 150, 25), (450, 1000, 100)]:
     first = expect_complete(day)
     expect_complete(rest_of(day, first.text, (START + first.finish) // 2))
 
-rng = random.Random(0)
-expect_complete(Day(day.runs, day.lifts, day.patrollers, marks=rng.sample(list(day.runs), 500)))
+at_random = random.Random(0).sample(list(day.runs), 500)
+expect_complete(day.replace(written_marks=dict.fromkeys(at_random)))

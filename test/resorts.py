@@ -97,9 +97,8 @@ def make_day(seed, junction_count, run_count, patroller_count):
 
 def try_resort(seed, junction_count, run_count, patroller_count, options=()):
     day = make_day(seed, junction_count, run_count, patroller_count)
-    junctions = [f"junction J{junction}" for junction in range(junction_count)]
-    outcome = plan_and_check(day, [junctions + list(day.lines())], options)
-    print(f"seed {seed}:", outcome.text.partition("\n")[0], flush=True)
+    outcome = plan_and_check(day, options=options)
+    print(f"seed {seed}:", outcome.headline, flush=True)
     assert not outcome.missed
     return outcome
 

@@ -14,10 +14,8 @@ MAX_SLOWDOWN = 9
 
 
 def timed_plan(day):
-    junctions = {end for link in [*day.runs.values(), *day.lifts.values()] for end in link[:2]}
-    lines = [f"junction J{junction}" for junction in sorted(junctions)] + list(day.lines())
     before = os.times().children_user
-    outcome = plan_and_check(day, [lines])
+    outcome = plan_and_check(day)
     return outcome, os.times().children_user - before
 
 
@@ -27,8 +25,8 @@ def check_slowdown(day, lift_minutes):
     assert not outcome.missed
     for minutes in lift_minutes:
         lifts = {name: lift._replace(stops=START + minutes) for name, lift in day.lifts.items()}
-        outcome, seconds = timed_plan(Day(day.runs, lifts, day.patrollers))
-        print(f"{seconds / usual:.1f} times as long:", outcome.text.partition("\n")[0], flush=True)
+        outcome, seconds = timed_plan(day.replace(lifts=lifts))
+        print(f"{seconds / usual:.1f} times as long:", outcome.headline, flush=True)
         assert outcome.missed and seconds <= MAX_SLOWDOWN * usual
 
 
