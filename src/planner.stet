@@ -40,7 +40,7 @@ fn clear_in_passing(sweep: Sweep, routes: [Route], edit jobs: [Job]) -> Bool {
   var safe_at = schedule.safe_times(sweep, jobs)
   for pass in passes.sorted_by(pass => pass.start) {
     at = jobs.find_where(job => job.run == pass.run and job.patroller is none) else continue
-    if safe_at[Int(sweep.mountain.runs[pass.run].top)] is some(time) and time <= pass.start {
+    if safe_at[Int(sweep.mountain.runs[pass.run].top)] <= pass.start {
       jobs[at] = pass
       safe_at = schedule.safe_times(sweep, jobs)
       has_changed = true

@@ -4,6 +4,9 @@ import ./clock { Time }
 import ./mountain { JunctionId, Mountain, PatrollerId, Run, RunId }
 import ./travel { Travel }
 
+// Later than any time in a plan. It's when a missed run is finished.
+const end_of_time = Int.max_value()
+
 // A run to clear. In a list of jobs, a run always comes after the unmarked runs that feed it, and
 // each patroller takes their jobs in the order listed.
 pub data Job { run: RunId, patroller: PatrollerId? = none, start: Time = 0 }
@@ -38,20 +41,17 @@ pub fn Sweep.new(mountain: Mountain, travel: Travel) -> Sweep {
   Sweep { mountain, travel, unmarked_count: unmarked.size, marks_end }
 }
 
-// For each job's top, when all the runs into it are finished. It's none if one of them is missed.
-pub fn safe_times(sweep: Sweep, jobs: [Job]) -> List<Time?> {
-  var safe_at = sweep.marks_end.map(time => some(time))
+// For each job's top, when all the runs into it are finished.
+pub fn safe_times(sweep: Sweep, jobs: [Job]) -> List<Time> {
+  var safe_at = copy sweep.marks_end
   for job in jobs { wait_for(edit safe_at, job, sweep.mountain.runs[job.run]) }
   safe_at
 }
 
-// Holds back the runs below the job's until it ends, or for good if it has no patroller.
-inline fn wait_for(edit safe_at: [Time?], job: Job, run: Run) {
-  if job.patroller is none {
-    safe_at[Int(run.bottom)] = none
-  } else if edit safe_at[Int(run.bottom)] is some(time) {
-    time = max(time, job.start + run.minutes)
-  }
+// Holds back the runs below the job's until it ends, which it never does if it has no patroller.
+inline fn wait_for(edit safe_at: [Time], job: Job, run: Run) {
+  end = if job.patroller is none { end_of_time } else { job.start + run.minutes }
+  safe_at[Int(run.bottom)] = max(safe_at[Int(run.bottom)], end)
 }
 
 // Where a patroller is, after the jobs so far.
@@ -102,8 +102,7 @@ pub fn assign(sweep: Sweep, edit jobs: [Job]) -> (Score, Int) {
   Sweep { mountain, travel, .. } = sweep
   var team = mountain.patrollers.map(p => Progress { junction: p.junction, free_at: p.starts })
 
-  // The safe times after the jobs so far, which are also none where nobody can get to any more.
-  var safe_at = safe_times(sweep, [])
+  var safe_at = copy sweep.marks_end
   var missed: Int = sweep.unmarked_count, finish: Time = 0, refusals = 0
 
   for edit job in jobs {
@@ -114,7 +113,7 @@ pub fn assign(sweep: Sweep, edit jobs: [Job]) -> (Score, Int) {
       wait_for(edit safe_at, job, run)
 
       // Nothing comes back into reach, so the team needn't be asked about this top again.
-      if answer is :out_of_reach { safe_at[Int(run.top)] = none } else { refusals += 1 }
+      if answer is :out_of_reach { safe_at[Int(run.top)] = end_of_time } else { refusals += 1 }
       continue
     }
 
@@ -149,9 +148,9 @@ inline fn ask_team(
   team: [Progress],
   preferred: PatrollerId?,
   run: Run,
-  safe_at: Time?,
+  not_before: Time,
 ) -> Answer {
-  not_before = safe_at else return :out_of_reach
+  if not_before == end_of_time { return :out_of_reach }
   if preferred is some(id)
       and offer_of(travel, team, id, run.top, not_before) is some(offer)
       and not travel.strands(id, run.bottom, offer.start + run.minutes) {
