@@ -29,8 +29,9 @@ type Approaches {
 pub type Travel {
   links: List<Link>,
   to_junction: List<Approaches>,
-  to_any_base: Approaches,
-  goals: List<Goal?>,  // Where each patroller has to end up, if anywhere.
+  // For each patroller, the ways to their goal. That's their home, or any base if they can't get
+  // home from the start. It's none if they can't get to a base, or if there's no base.
+  to_goal: List<Frozen<Approaches>?>,
 }
 
 // Works out every way that can still be taken when the first patroller starts.
@@ -44,25 +45,21 @@ pub fn Travel.new(mountain: Mountain) -> Travel {
     approaches(links, links_into, [JunctionId(to)], since)
   })
 
-  to_any_base = approaches(links, links_into, mountain.bases, since)
-  var travel = Travel { links, to_junction, to_any_base, goals: [] }
-  travel.goals = mountain.patrollers.map(patroller => travel.goal_of(patroller))
-  travel
-}
-
-// Someone who can't get to their own home from the start has to end at any base instead. If they
-// can't get to one, or if there's no base, they may end anywhere.
-fn Travel.goal_of(self, patroller: Patroller) -> Goal? {
-  [patroller.home, :any_base].first_where(goal => {
-    @to_goal(goal).quickest(patroller.junction, patroller.starts) is not none
-  })
-}
-
-fn Travel.to_goal(self, goal: Goal) -> read Approaches {
-  match goal {
-    :base(base) => @to_junction[Int(base)]
-    :any_base => @to_any_base
+  // Those who have the same goal share its ways.
+  var by_goal = Map<Goal, Frozen<Approaches>>()
+  by_goal[:any_base] = Frozen.of(approaches(links, links_into, mountain.bases, since))
+  for patroller in mountain.patrollers {
+    :base(base) = patroller.home else continue
+    by_goal[patroller.home] = Frozen.of(to_junction[Int(base)])
   }
+
+  to_goal = mountain.patrollers.map(patroller => {
+    [by_goal[patroller.home], by_goal[:any_base]].first_where(
+      ways => ways.quickest(patroller.junction, patroller.starts) is not none
+    )
+  })
+
+  Travel { links, to_junction, to_goal }
 }
 
 fn links_of(mountain: Mountain) -> List<Link> {
@@ -182,19 +179,19 @@ pub fn Travel.legs(self, from: JunctionId, to: JunctionId, leaving: Time) -> Lis
 
 // Whether someone who's there at that time has lost the way to their goal.
 pub fn Travel.strands(self, who: PatrollerId, junction: JunctionId, time: Time) -> Bool {
-  @goals[Int(who)] is some(goal) and time > @to_goal(goal).last_chance[Int(junction)]
+  @to_goal[Int(who)] is some(ways) and time > ways.last_chance[Int(junction)]
 }
 
 // How long the quickest way to their goal takes. Someone who has no goal stays where they are.
 pub fn Travel.minutes_home(self, who: PatrollerId, from: JunctionId, leaving: Time) -> Int? {
-  goal = @goals[Int(who)] else return 0
-  @to_goal(goal).quickest(from, leaving)?.minutes
+  ways = @to_goal[Int(who)] else return 0
+  ways.quickest(from, leaving)?.minutes
 }
 
 // The legs of that way. Like its minutes, they're none for someone who is stranded.
 pub fn Travel.legs_home(self, who: PatrollerId, from: JunctionId, leaving: Time) -> List<Leg>? {
-  goal = @goals[Int(who)] else return []
-  @legs_by(@to_goal(goal), from, leaving)
+  ways = @to_goal[Int(who)] else return []
+  @legs_by(ways, from, leaving)
 }
 
 fn Travel.legs_by(self, ways: Approaches, from: JunctionId, leaving: Time) -> List<Leg>? {
