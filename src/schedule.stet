@@ -152,14 +152,14 @@ inline fn ask_team(
 ) -> Answer {
   if not_before == end_of_time { return :out_of_reach }
   if preferred is some(id)
-      and offer_of(travel, team, id, run.top, not_before) is some(offer)
+      and offer_of(travel, id, team[Int(id)], run.top, not_before) is some(offer)
       and not travel.strands(id, run.bottom, offer.start + run.minutes) {
     return :taken(offer)
   }
 
   var best: Offer? = none, refusal = Answer.out_of_reach
-  for index in 0..team.size {
-    offer = offer_of(travel, team, PatrollerId(index), run.top, not_before) else continue
+  for index, progress in team {
+    offer = offer_of(travel, PatrollerId(index), progress, run.top, not_before) else continue
     if best is some(rival) and (rival.start, rival.trip) <= (offer.start, offer.trip) { continue }
     if travel.strands(offer.patroller, run.bottom, offer.start + run.minutes) {
       refusal = :would_strand
@@ -173,12 +173,11 @@ inline fn ask_team(
 
 fn offer_of(
   travel: Travel,
-  team: [Progress],
   patroller: PatrollerId,
+  progress: Progress,
   top: JunctionId,
   not_before: Time,
 ) -> Offer? {
-  progress = team[Int(patroller)]
   trip = try travel.minutes(progress.junction, top, progress.free_at)
   Offer { patroller, start: max(progress.free_at + trip, not_before), trip }
 }
