@@ -8,9 +8,12 @@ import sys
 
 sys.path.insert(0, os.path.join(os.path.dirname(__file__), "..", "test"))
 
-from huts import check_many_huts, check_one_hut
+from checker import plan_and_check
+from days import many_huts_day, one_hut_day
 
-check_one_hut(800, [], "18:40")
-check_one_hut(990, [], "19:20")
+for run_count, finish in [(800, "18:40"), (990, "19:20")]:
+    headline = plan_and_check(one_hut_day(run_count)).headline
+    assert headline == f"COMPLETE: {run_count + 1} open runs, all cleared by {finish}.", headline
+
 for seed in range(1, 7):
-    check_many_huts(seed)
+    print(f"seed {seed}:", plan_and_check(many_huts_day(seed)).headline, flush=True)

@@ -10,29 +10,20 @@ import sys
 
 sys.path.insert(0, os.path.join(os.path.dirname(__file__), "..", "test"))
 
-from bowls import bowl_day, check_time, with_way_out
-from checker import Link
-from resorts import make_day
-from stranded import check_slowdown, face, one_lift_day
-
-
-def ridge(chute_count, patroller_count):
-    """Each chute drops from its own junction on the ridge, so no two missed runs share a top."""
-    runs = {f"S{i}": Link(i, i + 1, 1) for i in range(chute_count - 1)}
-    runs.update({f"C{i}": Link(i, chute_count, 3 + i % 7) for i in range(chute_count)})
-    return one_lift_day(runs, chute_count, patroller_count)
-
+from bowls import check_time
+from days import bowl_day, face, resort_day, ridge, with_way_out
+from stranded import check_slowdown
 
 check_slowdown(ridge(175, 60), [14, 60])
 check_slowdown(ridge(75, 25), [14])
 check_slowdown(face(60, 20), [14])
 check_slowdown(face(1000, 100), [14, 80])
-check_slowdown(make_day(0, 65, 150, 25), [20, 35])
-check_slowdown(make_day(0, 450, 1000, 100), [20, 40, 60])
+check_slowdown(resort_day(0, 65, 150, 25), [20, 35])
+check_slowdown(resort_day(0, 450, 1000, 100), [20, 40, 60])
 
 check_time(with_way_out(ridge(175, 60), 175, 190))
 check_time(with_way_out(face(1000, 100), 1, 40))
 check_time(bowl_day(0, 130, 350, 60))
-largest = make_day(0, 450, 1000, 100)
+largest = resort_day(0, 450, 1000, 100)
 for bases in [[0], [449], range(450)]:
     check_time(largest.replace(bases=bases))

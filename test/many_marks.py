@@ -6,8 +6,8 @@ It compares processor time with the same day's without those marks, so any machi
 import random
 
 from checker import Link
-from resorts import START, make_day
-from stranded import one_lift_day, timed_plan
+from days import one_lift_day, resort_day, with_lifts_stopping
+from stranded import timed_plan
 
 # The search has the same work to do, so this is all for a busy machine.
 MAX_SLOWDOWN = 1.5
@@ -21,10 +21,8 @@ def check_marks(day, marks):
     assert given.ignored_marks and outcome == expected and seconds <= MAX_SLOWDOWN * usual
 
 
-resort = make_day(0, 450, 1000, 100)
-lifts = {name: lift._replace(stops=START + 30) for name, lift in resort.lifts.items()}
-at_random = random.Random(0).sample(list(resort.runs), 900)
-check_marks(resort.replace(lifts=lifts), at_random)
+resort = with_lifts_stopping(resort_day(0, 450, 1000, 100), 30)
+check_marks(resort, random.Random(0).sample(list(resort.runs), 900))
 
 # A long ridge, written from the bottom up, with an unmarked run beside each part of it.
 ridge = {f"S{i}": Link(i, i + 1, 1) for i in reversed(range(150))}

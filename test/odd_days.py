@@ -12,7 +12,7 @@ import random
 from checker import Day, Link, Patroller, plan_and_check, show
 
 
-def make_day(rng, junction_count, run_count, patroller_count):
+def odd_day(rng, junction_count, run_count, patroller_count):
     """Most runs lead to a later junction, and most lifts to an earlier one."""
     start = rng.choice([0, 16 * 60, 23 * 60 + 50])
     runs, lifts, patrollers = {}, {}, {}
@@ -42,7 +42,7 @@ def close_some(rng, kind, links, lines):
 
 def try_day(seed, junction_count, run_count, patroller_count, base_count=0, marked_share=0):
     rng = random.Random(seed)
-    whole = make_day(rng, junction_count, run_count, patroller_count)
+    whole = odd_day(rng, junction_count, run_count, patroller_count)
     if base_count:
         bases = [rng.randrange(junction_count) for _ in range(base_count)]
         homes = {who: rng.choice(bases) for who in whole.patrollers if rng.random() < 0.4}

@@ -7,12 +7,12 @@ patroller for each of the bowl's runs. So the whole day has a complete plan too.
 import random
 
 from checker import Link, Patroller, plan_and_check
-from resorts import START, make_day
+from days import START, resort_day
 
 
 def easy_resort(seed, *size):
     """Every lift runs for an hour longer than a complete plan needs."""
-    day = make_day(seed, *size)
+    day = resort_day(seed, *size)
     lifts = {name: lift._replace(stops=lift.stops + 60) for name, lift in day.lifts.items()}
     return day.replace(lifts=lifts)
 

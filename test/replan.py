@@ -7,7 +7,7 @@ resort is also planned with runs marked at random, so that most of the marks don
 import random
 
 from checker import Patroller, find_clearings, read_row
-from resorts import START, make_day
+from days import START, resort_day
 from stranded import timed_plan
 
 
@@ -39,7 +39,7 @@ def expect_complete(day):
 
 
 for size in [(15, 30, 5), (45, 150, 25), (450, 1000, 100)]:
-    day = make_day(0, *size)
+    day = resort_day(0, *size)
     first = expect_complete(day)
     expect_complete(rest_of(day, first.text, (START + first.finish) // 2))
 
