@@ -1,13 +1,10 @@
 #!/usr/bin/env python3
-"""Checks that marks that don't count change neither the plan nor how long it takes.
-
-It compares processor time with the same day's without those marks, so any machine will do.
-"""
+"""Checks that marks that don't count change neither the plan nor how long it takes."""
 import random
 
 from checker import Link
 from days import one_lift_day, resort_day, with_lifts_stopping
-from stranded import timed_plan
+from timing import check_slowdown
 
 # The search has the same work to do, so this is all for a busy machine.
 MAX_SLOWDOWN = 1.5
@@ -15,10 +12,9 @@ MAX_SLOWDOWN = 1.5
 
 def check_marks(day, marks):
     given = day.replace(written_marks=dict.fromkeys(marks))
-    outcome, seconds = timed_plan(given)
-    expected, usual = timed_plan(day.replace(written_marks=given.counted_marks))
-    print(f"{seconds / usual:.1f} times as long:", outcome.headline, flush=True)
-    assert given.ignored_marks and outcome == expected and seconds <= MAX_SLOWDOWN * usual
+    without_ignored = day.replace(written_marks=given.counted_marks)
+    expected, outcome = check_slowdown(MAX_SLOWDOWN, without_ignored, given)
+    assert given.ignored_marks and outcome == expected
 
 
 resort = with_lifts_stopping(resort_day(0, 450, 1000, 100), 30)

@@ -8,7 +8,7 @@ import random
 
 from checker import Patroller, find_clearings, read_row
 from days import START, resort_day
-from stranded import timed_plan
+from timing import timed_plan
 
 
 def rest_of(day, text, time):
