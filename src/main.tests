@@ -1,40 +1,43 @@
 // These tests run the real main on a simulated machine.
 import server/scenarios { CommandResult, run_command, start_command }
 
-const hill = """
-  junction Top
-  junction Base
-  run Face: Top -> Base, 5 min
-  lift Chair: Base -> Top, 8 min, stops 16:30
-  """
-
-fn with_tool(scene: fn()) {
-  files: List<(Str, [u8])> = [
-    ("hill", hill),
-    ("on-time", "patroller Ana: Base, starts 16:22"),
-    ("late", "patroller Ana: Base, starts 16:23"),
-    ("typos", "patroller Ana: Bsae, starts 16:00\nclosed run Fcae"),
-    ("night", "patroller Ana: Base, starts 00:10"),
-    ("empty", ""),
-    ("tow", "lift Tow: Base -> Top, 9 min, stops 16:30"),
-    ("no-chair", "closed lift Chair"),
-    ("latin-1", ['#', 0xe9]),
-  ]
+pub fn with_files(files: [(Str, [u8])], scene: fn()) {
   scenarios.run(main, autostart: false, files: files, scene)
 }
+
+// Runs the command on the usual two files.
+pub fn sweep(mountain: Str, today: Str, options: Str = "") -> CommandResult {
+  var result = CommandResult {}
+  with_files([("mountain.txt", mountain), ("today.txt", today)], () => {
+    result = run_command("{options} mountain.txt today.txt")
+  })
+
+  result
+}
+
+pub fn refusal(stderr: Str) -> CommandResult { CommandResult { exit_code: 2, stderr } }
+
+const hill = """
+  junction Summit
+  junction Village
+  run Face: Summit -> Village, 5 min
+  lift Chair: Village -> Summit, 8 min, stops 16:30
+  """
+
+const on_time = "patroller Ana: Village, starts 16:22"
+const late = "patroller Ana: Village, starts 16:23"
+const tow = "lift Tow: Village -> Summit, 9 min, stops 16:30"
 
 test "a complete plan exits with 0" with scenarios {
   stdout = """
     COMPLETE: 1 open run, all cleared by 16:35.
 
-    Ana: clears 1 run, 13 min on the move, ends at Base
-      16:22-16:30  ride   Chair  Base -> Top  stops 16:30
-      16:30-16:35  CLEAR  Face   Top -> Base
+    Ana: clears 1 run, 13 min on the move, ends at Village
+      16:22-16:30  ride   Chair  Village -> Summit  stops 16:30
+      16:30-16:35  CLEAR  Face   Summit -> Village
 
     """
-  with_tool(() => {
-    expect run_command("hill on-time") == CommandResult { stdout }
-  })
+  expect sweep(hill, on_time) == CommandResult { stdout }
 }
 
 test "an incomplete plan exits with 1" with scenarios {
@@ -42,44 +45,57 @@ test "an incomplete plan exits with 1" with scenarios {
     INCOMPLETE: 1 of 1 open run will NOT be cleared.
 
     Runs missed
-      Face: nobody can get to Top by open runs and running lifts
+      Face: nobody can get to Summit by open runs and running lifts
 
-    Ana: at Base, with no run to clear
+    Ana: at Village, with no run to clear
 
     """
-  with_tool(() => {
-    expect run_command("hill late") == CommandResult { exit_code: 1, stdout }
-  })
+  expect sweep(hill, late) == CommandResult { exit_code: 1, stdout }
 }
 
 test "every file counts, so a lift that's closed in the last one isn't ridden" with scenarios {
-  with_tool(() => {
+  files: List<(Str, [u8])> = [
+    ("hill", hill),
+    ("on-time", on_time),
+    ("late", late),
+    ("empty", ""),
+    ("tow", tow),
+    ("no-chair", "closed lift Chair"),
+  ]
+  with_files(files, () => {
     expect run_command("hill on-time empty tow no-chair") == run_command("hill late")
   })
 }
 
-test "a start that's probably on the wrong day gets a warning" with scenarios {
-  stderr = "sweep: warning: Chair stops at 16:30, over 12 hours after Ana starts at 00:10. "
+fn lift_warning(lift: Str, starts: Str) -> Text {
+  "sweep: warning: {lift} stops at 16:30, over 12 hours after Ana starts at {starts}. "
     + "Write 4 pm as 16:00, and ten past midnight as 24:10.\n"
-  with_tool(() => {
-    expect run_command("hill night").stderr == stderr
-    expect run_command("hill night tow").stderr == stderr + stderr.replace("Chair", "Tow")
-  })
+}
+
+test "a start that's probably on the wrong day gets a warning" with scenarios {
+  (more, lifts): (Str, List<Str>) = each(("", ["Chair"]), (tow, ["Chair", "Tow"]))
+  expect sweep(hill, "patroller Ana: Village, starts 00:10\n{more}").stderr
+    == lifts.map(lift => lift_warning(lift, "00:10")).join("")
 }
 
 test "--effort takes a number from 1 up" with scenarios {
-  with_tool(() => {
+  with_files([("hill", hill), ("on-time", on_time)], () => {
     expect run_command("--effort 3 hill on-time") == run_command("hill on-time")
     expect run_command("--effort 0 hill on-time").exit_code == 2
   })
 }
 
-fn refusal(stderr: Str) -> CommandResult { CommandResult { exit_code: 2, stderr } }
-
 test "bad input exits with 2, and prints no plan" with scenarios {
-  with_tool(() => {
+  files: List<(Str, [u8])> = [
+    ("hill", hill),
+    ("on-time", on_time),
+    ("typos", "patroller Ana: Vilage, starts 16:00\nclosed run Fcae"),
+    ("empty", ""),
+    ("latin-1", ['#', 0xe9]),
+  ]
+  with_files(files, () => {
     expect run_command("hill typos") == refusal("""
-      sweep: typos:1: there's no junction named "Bsae"
+      sweep: typos:1: there's no junction named "Vilage"
       sweep: typos:2: there's no run named "Fcae"
 
       """)
@@ -92,17 +108,10 @@ test "bad input exits with 2, and prints no plan" with scenarios {
 }
 
 test "a plan that can't be printed exits with 3" with scenarios {
-  with_tool(() => {
+  with_files([("hill", hill), ("on-time", on_time)], () => {
     process = start_command("hill on-time")
     process.close_output()
     expect process.wait_for_exit(1m) == 3
-  })
-}
-
-fn expect_result(mountain: Str, today: Str, expected: CommandResult, options: Str = "") {
-  files: List<(Str, [u8])> = [("mountain.txt", mountain), ("today.txt", today)]
-  scenarios.run(main, autostart: false, files: files, () => {
-    expect run_command("{options} mountain.txt today.txt") == expected
   })
 }
 
@@ -132,7 +141,7 @@ test "the bowl is cleared first, while its lift can still bring someone out" wit
       16:19-16:24  CLEAR  Main Street  Midway -> Village
 
     """
-  expect_result(back_bowl, today, CommandResult { stdout })
+  expect sweep(back_bowl, today) == CommandResult { stdout }
 }
 
 const two_bases = """
@@ -170,7 +179,7 @@ test "everyone goes home, even with no run to clear" with scenarios {
     Chloe: at Village, with no run to clear
 
     """
-  expect_result(two_bases, today, CommandResult { stdout })
+  expect sweep(two_bases, today) == CommandResult { stdout }
 }
 
 test "a bad base or home is refused, with its file and line" with scenarios {
@@ -178,7 +187,7 @@ test "a bad base or home is refused, with its file and line" with scenarios {
     ("patroller Ana: Summit, starts 16:00, home Midway", `1: there's no base named "Midway"`),
     ("patroller Ana: Summit, starts 16:00\nbase Vilage", `2: there's no junction named "Vilage"`),
   )
-  expect_result(two_bases, today, refusal("sweep: today.txt:{mistake}\n"))
+  expect sweep(two_bases, today) == refusal("sweep: today.txt:{mistake}\n")
 }
 
 test "runs are shared out so that everyone is home soonest" with scenarios {
@@ -208,7 +217,7 @@ test "runs are shared out so that everyone is home soonest" with scenarios {
       16:00-16:05  CLEAR  Main Street  Summit -> Village
 
     """
-  expect_result(mountain, today, CommandResult { stdout })
+  expect sweep(mountain, today) == CommandResult { stdout }
 }
 
 test "those with no way home are named, and the code is 1" with scenarios {
@@ -241,7 +250,7 @@ test "those with no way home are named, and the code is 1" with scenarios {
     Chloe: at Bowl, with no run to clear
 
     """
-  expect_result(mountain, today, CommandResult { exit_code: 1, stdout })
+  expect sweep(mountain, today) == CommandResult { exit_code: 1, stdout }
 }
 
 test "a run that would strand anyone who cleared it is missed" with scenarios {
@@ -258,7 +267,7 @@ test "a run that would strand anyone who cleared it is missed" with scenarios {
       16:04-16:09  CLEAR  Main Street  Midway -> Village
 
     """
-  expect_result(back_bowl.replace("16:15", "16:14"), today, CommandResult { exit_code: 1, stdout })
+  expect sweep(back_bowl.replace("16:15", "16:14"), today) == CommandResult { exit_code: 1, stdout }
 }
 
 test "a run is missed if waiting for its feeder would strand someone" with scenarios {
@@ -292,7 +301,7 @@ test "a run is missed if waiting for its feeder would strand someone" with scena
       16:00-16:04  ride  Gate Tow  Gate -> Village  stops 17:00
 
     """
-  expect_result(mountain, today, CommandResult { exit_code: 1, stdout })
+  expect sweep(mountain, today) == CommandResult { exit_code: 1, stdout }
 }
 
 const two_faces = """
@@ -334,7 +343,7 @@ test "a marked run gets no CLEAR row, and isn't named by `after`" with scenarios
       16:26-16:31  CLEAR  Main Street  Midway -> Village  after Cornice (Ana)
 
     """
-  expect_result(two_faces, today, CommandResult { stdout })
+  expect sweep(two_faces, today) == CommandResult { stdout }
 }
 
 test "a marked run can be skied for travel" with scenarios {
@@ -352,7 +361,7 @@ test "a marked run can be skied for travel" with scenarios {
       16:24-16:29  CLEAR  Main Street  Midway -> Village
 
     """
-  expect_result(two_faces, today, CommandResult { stdout })
+  expect sweep(two_faces, today) == CommandResult { stdout }
 }
 
 test "with nothing left to clear, everyone still goes home" with scenarios {
@@ -375,7 +384,7 @@ test "with nothing left to clear, everyone still goes home" with scenarios {
     Ben: at Village, with no run to clear
 
     """
-  expect_result(one_way_bowl, today, CommandResult { stdout })
+  expect sweep(one_way_bowl, today) == CommandResult { stdout }
 }
 
 test "the first line counts marked runs among the open ones" with scenarios {
@@ -395,7 +404,7 @@ test "the first line counts marked runs among the open ones" with scenarios {
       16:24-16:29  CLEAR  Main Street  Midway -> Village
 
     """
-  expect_result(one_way_bowl, today, CommandResult { exit_code: 1, stdout })
+  expect sweep(one_way_bowl, today) == CommandResult { exit_code: 1, stdout }
 }
 
 test "a run that's closed and marked is neither counted nor skied" with scenarios {
@@ -413,7 +422,7 @@ test "a run that's closed and marked is neither counted nor skied" with scenario
       16:26-16:31  CLEAR  Main Street  Midway -> Village
 
     """
-  expect_result(two_faces, today, CommandResult { stdout })
+  expect sweep(two_faces, today) == CommandResult { stdout }
 }
 
 test "with nothing left to clear, someone with no way home is still named" with scenarios {
@@ -434,7 +443,7 @@ test "with nothing left to clear, someone with no way home is still named" with 
       16:22-16:27  ski  Main Street  Midway -> Village  travel only
 
     """
-  expect_result(one_way_bowl, today, CommandResult { exit_code: 1, stdout })
+  expect sweep(one_way_bowl, today) == CommandResult { exit_code: 1, stdout }
 }
 
 test "a bad mark is refused, with its file and line" with scenarios {
@@ -443,7 +452,7 @@ test "a bad mark is refused, with its file and line" with scenarios {
     ("{ana}\ncleared run Hedwall", `2: there's no run named "Hedwall"`),
     ("cleared lift Summit Chair\n{ana}", `1: expected "cleared run NAME"`),
   )
-  expect_result(two_faces, today, refusal("sweep: today.txt:{mistake}\n"))
+  expect sweep(two_faces, today) == refusal("sweep: today.txt:{mistake}\n")
 }
 
 const three_pitches = """
@@ -477,7 +486,7 @@ test "a run that's marked below an unmarked one is cleared again, with a warning
 
     """
   stderr = below_upper("Middle") + below_upper("Lower")
-  expect_result(three_pitches, today, CommandResult { stdout, stderr })
+  expect sweep(three_pitches, today) == CommandResult { stdout, stderr }
 }
 
 test "a mark below a missed run doesn't count, but one below a closed run does" with scenarios {
@@ -509,7 +518,7 @@ test "a mark below a missed run doesn't count, but one below a closed run does" 
 
     """
   stderr = below_upper("Middle")
-  expect_result(mountain, today, CommandResult { exit_code: 1, stdout, stderr })
+  expect sweep(mountain, today) == CommandResult { exit_code: 1, stdout, stderr }
 }
 
 test "nobody starts to clear a run until the time of a mark above it" with scenarios {
@@ -529,7 +538,7 @@ test "nobody starts to clear a run until the time of a mark above it" with scena
       16:31-16:36  CLEAR  Lower   Midway -> Village
 
     """
-  expect_result(three_pitches, today, CommandResult { stdout })
+  expect sweep(three_pitches, today) == CommandResult { stdout }
 }
 
 test "the first line gives the latest time of any mark" with scenarios {
@@ -547,7 +556,7 @@ test "the first line gives the latest time of any mark" with scenarios {
     Ana: at Village, with no run to clear
 
     """
-  expect_result(three_pitches, today, CommandResult { stdout })
+  expect sweep(three_pitches, today) == CommandResult { stdout }
 }
 
 test "a run is missed if waiting for a mark's time would strand someone" with scenarios {
@@ -577,13 +586,13 @@ test "a run is missed if waiting for a mark's time would strand someone" with sc
       16:20-16:24  ride  Gate Tow  Gate -> Village  stops 17:00
 
     """
-  expect_result(mountain, today, CommandResult { exit_code: 1, stdout })
+  expect sweep(mountain, today) == CommandResult { exit_code: 1, stdout }
 }
 
 test "a mark's bad time is refused, with its file and line" with scenarios {
   today = "patroller Ana: Summit, starts 16:00\ncleared run Upper: by 16:61"
   mistake = `expected a 24-hour time, as in "by 16:30", not "by 16:61"`
-  expect_result(three_pitches, today, refusal("sweep: today.txt:2: {mistake}\n"))
+  expect sweep(three_pitches, today) == refusal("sweep: today.txt:2: {mistake}\n")
 }
 
 const no_shuttle = """
@@ -612,7 +621,7 @@ test "someone who can't get home isn't sent away from every other base" with sce
       16:00-16:05  CLEAR  Main  Summit -> Village
 
     """
-  expect_result(no_shuttle, today, CommandResult { exit_code: 1, stdout })
+  expect sweep(no_shuttle, today) == CommandResult { exit_code: 1, stdout }
 }
 
 test "someone who can't get home goes to another base, if they can reach one" with scenarios {
@@ -632,7 +641,7 @@ test "someone who can't get home goes to another base, if they can reach one" wi
     Ben: at Bowl, with no run to clear
 
     """
-  expect_result(no_shuttle, today, CommandResult { exit_code: 1, stdout })
+  expect sweep(no_shuttle, today) == CommandResult { exit_code: 1, stdout }
 }
 
 test "a two-way traverse is missed with the run below it, but can be skied to get home"
@@ -664,7 +673,7 @@ test "a two-way traverse is missed with the run below it, but can be skied to ge
       16:07-16:13  ski    Gully         West -> Village  travel only
 
     """
-  expect_result(mountain, today, CommandResult { exit_code: 1, stdout })
+  expect sweep(mountain, today) == CommandResult { exit_code: 1, stdout }
 }
 
 test "a longer search still gives up one run to clear two" with scenarios {
@@ -689,7 +698,7 @@ test "a longer search still gives up one run to clear two" with scenarios {
       16:04-16:09  CLEAR  Main Street  Midway -> Village
 
     """
-  expect_result(mountain, today, CommandResult { exit_code: 1, stdout }, options: "--effort 2")
+  expect sweep(mountain, today, options: "--effort 2") == CommandResult { exit_code: 1, stdout }
 }
 
 test "a sweep goes on past midnight, by the lifts that are still running" with scenarios {
@@ -714,16 +723,10 @@ test "a sweep goes on past midnight, by the lifts that are still running" with s
       24:04-24:13  CLEAR  Right      Summit -> Village
 
     """
-  expect_result(mountain, today, CommandResult { stdout })
+  expect sweep(mountain, today) == CommandResult { stdout }
 }
 
 test "a morning start is planned as it's written, with a warning" with scenarios {
-  mountain = """
-    junction Summit
-    junction Village
-    run Face: Summit -> Village, 5 min
-    lift Chair: Village -> Summit, 8 min, stops 16:30
-    """
   today = "patroller Ana: Village, starts 04:00"
   stdout = """
     COMPLETE: 1 open run, all cleared by 04:13.
@@ -733,9 +736,8 @@ test "a morning start is planned as it's written, with a warning" with scenarios
       04:08-04:13  CLEAR  Face   Summit -> Village
 
     """
-  stderr = "sweep: warning: Chair stops at 16:30, over 12 hours after Ana starts at 04:00. "
-    + "Write 4 pm as 16:00, and ten past midnight as 24:10.\n"
-  expect_result(mountain, today, CommandResult { stdout, stderr })
+  stderr = lift_warning("Chair", "04:00")
+  expect sweep(hill, today) == CommandResult { stdout, stderr }
 }
 
 test "a time on a closed run's mark is ignored" with scenarios {
@@ -759,7 +761,7 @@ test "a time on a closed run's mark is ignored" with scenarios {
       16:00-16:08  ride  Download  Summit -> Village  stops 16:08
 
     """
-  expect_result(mountain, today, CommandResult { stdout })
+  expect sweep(mountain, today) == CommandResult { stdout }
 }
 
 test "a mark's time holds back a run by way of a mark with none" with scenarios {
@@ -791,7 +793,7 @@ test "a mark's time holds back a run by way of a mark with none" with scenarios 
       16:26-16:31  CLEAR  Lower  Midway -> Village  after Glade (Ana), Upper (by 16:26)
 
     """
-  expect_result(mountain, today, CommandResult { stdout })
+  expect sweep(mountain, today) == CommandResult { stdout }
 }
 
 test "a closed run holds nothing back" with scenarios {
@@ -819,7 +821,7 @@ test "a closed run holds nothing back" with scenarios {
       16:00-16:05  CLEAR  Lower  Midway -> Village
 
     """
-  expect_result(mountain, today, CommandResult { stdout })
+  expect sweep(mountain, today) == CommandResult { stdout }
 }
 
 test "a junction can't be declared again in another file" with scenarios {
@@ -833,5 +835,5 @@ test "a junction can't be declared again in another file" with scenarios {
     junction MID  station
     """
   mistake = `there's already a junction named "MID station", at mountain.txt:2`
-  expect_result(mountain, today, refusal("sweep: today.txt:2: {mistake}\n"))
+  expect sweep(mountain, today) == refusal("sweep: today.txt:2: {mistake}\n")
 }
