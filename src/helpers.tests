@@ -4,6 +4,36 @@ import ./clock { Time }
 import ./input
 import ./mountain { JunctionId, Mark, Mountain, Patroller }
 
+// The only way out of the bowl is its chair.
+pub fn back_bowl(chair_stops: Str) -> Text {
+  """
+    junction Summit
+    junction Bowl
+    junction Midway
+    junction Village
+    base Village
+    run Sun Bowl: Summit -> Bowl, 6 min
+    run Headwall: Summit -> Midway, 4 min
+    run Main Street: Midway -> Village, 5 min
+    lift Bowl Chair: Bowl -> Summit, 9 min, stops {chair_stops}
+    """
+}
+
+// Here too, and the run into the bowl has to wait for Skyline.
+pub fn gated_bowl(chair_stops: Str) -> Text {
+  """
+    junction Summit
+    junction Gate
+    junction Bowl
+    junction Village
+    base Village
+    run Skyline: Summit -> Gate, 10 min
+    run Sun Bowl: Gate -> Bowl, 6 min
+    lift Bowl Chair: Bowl -> Village, 5 min, stops {chair_stops}
+    lift Gate Tow: Gate -> Village, 4 min, stops 17:00
+    """
+}
+
 // Reads lines that can use the junctions A to F without declaring them.
 pub fn as_written(text: Str) -> Mountain {
   junctions = ["A", "B", "C", "D", "E", "F"].map(name => "junction {name}").join("\n")
