@@ -3,6 +3,9 @@ import random
 import ./clock { Time }
 import ./input
 import ./mountain { JunctionId, Mark, Mountain, Patroller }
+import ./plan { Plan }
+import ./planner
+import ./travel { Travel }
 
 // The only way out of the bowl is its chair.
 pub fn back_bowl(chair_stops: Str) -> Text {
@@ -42,6 +45,8 @@ pub fn as_written(text: Str) -> Mountain {
 
 // The mountain that's planned for those lines.
 pub fn mountain_of(text: Str) -> Mountain { as_written(text).with_marks_that_count() }
+
+pub fn plan_for(mountain: Mountain) -> Plan { planner.plan_sweep(mountain, Travel(mountain)) }
 
 // A small mountain at random, with plenty of ties, dead ends and lifts that stop too soon. Most of
 // its runs lead to a later junction, but now and then one makes a loop.

@@ -1,10 +1,8 @@
 import random
 import ./helpers {
-  earliest_arrival, mountain_of, random_mountain, with_random_bases, with_random_marks,
+  earliest_arrival, mountain_of, plan_for, random_mountain, with_random_bases, with_random_marks,
 }
 import ./mountain { RunId }
-
-fn plan_for(mountain: Mountain) -> Plan { plan_sweep(mountain, Travel(mountain)) }
 
 fn missed_names(text: Str) -> List<Text> {
   plan = plan_for(mountain_of(text))

@@ -1,11 +1,7 @@
-import ./helpers { mountain_of, random_mountain, with_random_marks }
+import ./helpers { mountain_of, plan_for, random_mountain, with_random_marks }
 import ./mountain { Mountain, RunId }
-import ./planner
 
-fn report_on(mountain: Mountain) -> Text {
-  travel = Travel(mountain)
-  render(planner.plan_sweep(mountain, travel), travel)
-}
+fn report_on(mountain: Mountain) -> Text { render(plan_for(mountain), Travel(mountain)) }
 
 test "shows each kind of leg, who is waited for, and who has nothing to do" {
   mountain = mountain_of("""
@@ -226,26 +222,17 @@ test "the second line is there even if no run is open, unless nobody moves" {
   expect report_on(mountain_of("{closed}\n{team}")).starts_with(expected)
 }
 
-test "each open run is printed once, as cleared or as missed" (seed: u32) {
-  set_time_limit(120s)
-  mountain = random_mountain(seed, max_runs: 8, max_patrollers: 3)
-  text = report_on(mountain)
-  for run in mountain.runs {
-    expect text.count("CLEAR  {run.name} ") + text.count("\n  {run.name}: ") == 1
-  }
-
-  expect text.starts_with("COMPLETE") == (text.count("CLEAR  ") == mountain.runs.size)
-}
-
 test "each open run is marked, or else is printed once, as cleared or as missed" (seed: u32) {
   set_time_limit(120s)
-  mountain = with_random_marks(random_mountain(seed, max_runs: 8, max_patrollers: 3), seed)
-  text = report_on(mountain)
-  for run in mountain.runs {
-    expect text.count("CLEAR  {run.name} ") + text.count("\n  {run.name}: ")
-      == if run.is_marked() { 0 } else { 1 }
-  }
+  plain = random_mountain(seed, max_runs: 8, max_patrollers: 3)
+  for mountain in [plain, with_random_marks(plain, seed)] {
+    text = report_on(mountain)
+    for run in mountain.runs {
+      expect text.count("CLEAR  {run.name} ") + text.count("\n  {run.name}: ")
+        == if run.is_marked() { 0 } else { 1 }
+    }
 
-  unmarked = mountain.runs.count(run => not run.is_marked())
-  expect text.starts_with("COMPLETE") == (text.count("CLEAR  ") == unmarked)
+    unmarked = mountain.runs.count(run => not run.is_marked())
+    expect text.starts_with("COMPLETE") == (text.count("CLEAR  ") == unmarked)
+  }
 }

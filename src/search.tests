@@ -1,13 +1,9 @@
 import ./helpers {
-  earliest_arrival, earliest_home, mountain_of, random_mountain, with_random_bases,
+  earliest_arrival, earliest_home, mountain_of, plan_for, random_mountain, with_random_bases,
   with_random_marks,
 }
 import ./mountain { JunctionId, RunId }
 import ./plan { Plan }
-import ./planner
-import ./travel { Travel }
-
-fn plan_for(mountain: Mountain) -> Plan { planner.plan_sweep(mountain, Travel(mountain)) }
 
 // The runs missed, the end of the last clearing, the end of the last leg, and the sum of the
 // squares of each patroller's minutes on the move.
@@ -85,27 +81,24 @@ fn best_possible(mountain: Mountain) -> Outcome {
   best_outcome(mountain, people, Map()) else panic("nobody has lost their way home at the start")
 }
 
+type Extras = nothing | bases | marks
+
+fn small_mountain(extras: Extras, seed: Int) -> Mountain {
+  // Marks leave fewer runs to clear, so the model can afford a larger mountain.
+  plain = random_mountain(seed, max_runs: if extras == :marks { 7 } else { 5 }, max_patrollers: 3)
+  match extras {
+    :nothing => plain
+    :bases => with_random_bases(plain, seed)
+    :marks if seed % 2 == 0 => with_random_bases(with_random_marks(plain, seed), seed)
+    :marks => with_random_marks(plain, seed)
+  }
+}
+
 test "on small mountains, finds a plan that's as good as any" {
   set_time_limit(120s)
+  extras = each(Extras.all)
   for seed in 0..300 {
-    mountain = random_mountain(seed, max_runs: 5, max_patrollers: 3)
-    expect (seed, outcome_of(plan_for(mountain))) == (seed, best_possible(mountain))
-  }
-}
-
-test "on small mountains with bases, finds a plan that's as good as any" {
-  set_time_limit(120s)
-  for seed in 0..300 {
-    mountain = with_random_bases(random_mountain(seed, max_runs: 5, max_patrollers: 3), seed)
-    expect (seed, outcome_of(plan_for(mountain))) == (seed, best_possible(mountain))
-  }
-}
-
-test "on small mountains with marked runs, finds a plan that's as good as any" {
-  set_time_limit(120s)
-  for seed in 0..300 {
-    var mountain = with_random_marks(random_mountain(seed, max_runs: 7, max_patrollers: 3), seed)
-    if seed % 2 == 0 { mountain = with_random_bases(mountain, seed) }
+    mountain = small_mountain(extras, seed)
     expect (seed, outcome_of(plan_for(mountain))) == (seed, best_possible(mountain))
   }
 }
