@@ -158,9 +158,9 @@ time than leaving it off.
   It's rare on a small tight day, but has happened with 29 runs. From about 700 runs, it can also
   happen on an easy day, to a run that can only be reached from where someone starts. If the reason
   is "no way was found", `--effort 10` searches ten times as long, which may help.
-- **A closed run holds nothing back,** and nor does a lift. The run below it can be cleared before
-  the run above it, and a mark below it counts. That matters most if the run was closed late in the
-  day.
+- **A closed run holds nothing back.** The run below it can be cleared before the run above it, and
+  a mark below it counts. That matters most if it was closed late in the day. A lift holds nothing
+  back either.
 - **A loop of runs can't be cleared,** since none of them can go first. A two-way traverse, written
   as two runs, is such a loop. Its runs are missed, with every run below them, and the rest of the
   mountain is still planned. Marking a loop only helps if all of its runs are marked, and so is

@@ -302,7 +302,7 @@ def check_warnings(day, text):
 
 
 def plan_and_check(day, files=None, options=()):
-    """Plans the day, from its own lines or these lists of them. A wrong plan is printed with them."""
+    """Plans the day, from its own lines or these lists of them. They're printed if it's wrong."""
     files = files or [list(day.lines())]
     names = [f"{index}.txt" for index in range(len(files))]
     for name, lines in zip(names, files):

@@ -1,5 +1,5 @@
 #!/usr/bin/env python3
-"""Checks that README.md shows the example's files and plan as they are. run.sh runs that example."""
+"""Checks that README.md shows the example's files and plan as they are. run.sh runs it."""
 import pathlib
 import textwrap
 
